@@ -5,11 +5,10 @@
 //     tier 1      0   1   2
 //     tier 0    0   1   2   3
 
-pub data Spot { tier: Int, column: Int }
+// No lane comes near this bound. It's here so that sums of coordinates can't overflow.
+type Coordinate = Int where -1000 <= it <= 1000
 
-pub fn Spot.below_left(self) -> Spot { Spot { tier: @tier - 1, column: @column } }
-
-pub fn Spot.below_right(self) -> Spot { Spot { tier: @tier - 1, column: @column + 1 } }
+pub data Spot { tier: Coordinate, column: Coordinate }
 
 // How far the foothold is from the lane's left end, in half columns.
 pub fn Spot.across(self) -> Int { 2 * @column + @tier }
