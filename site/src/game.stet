@@ -1,0 +1,172 @@
+// One try at a pot. A Game changes only by `step`, so the claims on its type always hold.
+import ./formation { Climber, footing, is_supported, is_taken, team_weight }
+import ./lane { Direction, Lane, Spot }
+import ./loads { are_true_loads, ground_loads, shoulder_loads }
+import ./people { Person }
+import ./safety { Harm, find_harms, is_safe, is_seated, names_the_unsafe }
+
+pub data Step { person: Person, direction: Direction }
+
+pub type Refusal = finished | not_in_team | no_foothold | taken | unsafe(List<Harm>)
+
+// `loads` has what's on the shoulders of each climber in `team`.
+pub type Game {
+  pub readonly lane: Lane,
+  pub readonly team: List<Climber>,
+  pub readonly loads: List<Int>,
+  pub readonly is_pot_broken: Bool = false,
+}
+  claim is_supported(@team) and are_true_loads(@team, @loads)
+  // Nobody is ever unseated or overloaded.
+  claim every i in 0..@team.size { is_seated(@team, @team[i], @loads[i]) }
+  claim every i in 0..@team.size { @loads[i] <= @team[i].person.strength }
+  claim every climber in @team { climber.stamina >= 0 }
+  // No two people share a foothold.
+  claim every i in 0..@team.size {
+    every j in 0..i { @team[j].spot != @team[i].spot }
+  }
+
+// `lineup` says who starts in each column of the ground.
+pub fn Game.new(lane: Lane, lineup: [Person?]) -> Game {
+  claim not result.is_pot_broken
+
+  var team = List<Climber>()
+  for column, place in lineup {
+    invariant every climber in team {
+      climber.spot.tier == 0 and climber.spot.column < column and climber.stamina >= 0
+    }
+
+    invariant every i in 0..team.size {
+      every j in 0..i { team[j].spot != team[i].spot }
+    }
+
+    person = place else continue
+    team.push(Climber { person, spot: Spot { tier: 0, column }, stamina: person.stamina })
+  }
+
+  Game { lane, loads: shoulder_loads(team), team }
+}
+
+pub fn Game.index_of(self, person: Person) -> Size? {
+  @team.find_where(climber => climber.person == person)
+}
+
+pub fn Game.is_finished(self) -> Bool {
+  claim result == (@is_pot_broken and every climber in @team { climber.spot.tier == 0 })
+
+  @is_pot_broken and @count_aloft() == 0
+}
+
+pub fn Game.count_aloft(self) -> Int { @team.count(climber => climber.spot.tier > 0) }
+
+pub fn Game.loads_on_ground(self) -> List<Int> {
+  claim result.sum() == team_weight(@team)
+  claim every i in 0..@team.size { @team[i].spot.tier == 0 or result[i] == 0 }
+
+  ground_loads(@team, @loads)
+}
+
+// The team as it would stand after a step, safe or not.
+pub fn Game.team_after(self, step: Step) -> List<Climber> {
+  claim team_weight(result) == team_weight(@team) and result.size == @team.size
+  claim every i, climber in @team {
+    spot = if @index_of(step.person) == i {
+      climber.spot.toward(step.direction)
+    } else {
+      climber.spot
+    }
+
+    result[i] == Climber { ..climber, spot }
+  }
+
+  var team = @team
+  if @index_of(step.person) is some(i) { team[i].spot = team[i].spot.toward(step.direction) }
+  team
+}
+
+// Why a step can't even be tried, whatever the loads would be.
+pub fn Game.obstacle(self, step: Step) -> Refusal? {
+  if @is_finished() { return :finished }
+  mover = @index_of(step.person) else return :not_in_team
+  target = @team[mover].spot.toward(step.direction)
+  if not @lane.has(target) { return :no_foothold }
+  if is_taken(@team, target) { return :taken }
+  none
+}
+
+// Makes the step, or else returns why not. A refused step changes nothing.
+pub fn Game.step(edit self, step: Step) -> Refusal? {
+  spec moved = (old self).team_after(step)
+  spec weighed = shoulder_loads(moved)
+  claim (result is none)
+    == ((old self).obstacle(step) is none
+      and every i in 0..moved.size { is_safe(moved, weighed, i) })
+  claim if result is some(:unsafe(named)) { names_the_unsafe(named, moved, weighed) }
+  claim if result is not none { identical(self, old self) }
+  claim if result is none { is_tired_by(@team, moved, @loads) }
+  claim if result is none {
+    @is_pot_broken == (old @is_pot_broken or reaches_pot(@lane, @team))
+  }
+
+  claim team_weight(@team) == team_weight(old @team) and @lane == old @lane
+
+  if @obstacle(step) is some(obstacle) { return obstacle }
+  team = @team_after(step)
+  loads = shoulder_loads(team)
+  harms = find_harms(team, loads)
+  if not harms.is_empty() { return :unsafe(harms) }
+
+  @team = tire(team, loads)
+  @loads = loads
+  if reaches_pot(@lane, @team) { @is_pot_broken = true }
+  none
+}
+
+// Breaking the pot takes both hands, so it can't be done while clinging to one shoulder.
+fn reaches_pot(lane: Lane, team: [Climber]) -> Bool {
+  is_taken(team, lane.pot) and footing(team, lane.pot) is :two_shoulders(_, _)
+}
+
+// Just those who carry over three quarters of their strength have lost a point of stamina.
+spec fn is_tired_by(after: [Climber], before: [Climber], loads: [Int]) -> Bool {
+  after.size == before.size and every i in 0..before.size {
+    cost = if 4 * loads[i] > 3 * before[i].person.strength { 1 } else { 0 }
+    after[i].person == before[i].person
+      and after[i].spot == before[i].spot
+      and after[i].stamina == before[i].stamina - cost
+  }
+}
+
+fn tire(team: [Climber], loads: [Int]) -> List<Climber> {
+  require loads.size == team.size
+  claim is_tired_by(result, team, loads)
+  claim team_weight(result) == team_weight(team)
+  claim every spot: Spot { footing(result, spot) == footing(team, spot) }
+  claim if are_true_loads(team, loads) { are_true_loads(result, loads) }
+
+  var tired: List<Climber> = team
+  for i, load in loads {
+    if load > team[i].person.easy_load() { tired[i].stamina -= 1 }
+  }
+
+  tired
+}
+
+// This says that nobody floats without relying on `footing`, which the code and its claims share.
+pub proof fn nobody_floats(game: Game) {
+  claim every upper in game.team {
+    upper.spot.tier == 0 or any lower in game.team {
+      lower.spot.tier == upper.spot.tier - 1
+        and (lower.spot.across() - upper.spot.across()).abs() == 1
+    }
+  }
+}
+
+// How many tiers of the pyramid under the pot are full, from the ground up to the first gap.
+pub fn Game.completed_tiers(self) -> Int {
+  for tier in 0..@lane.tier_count() {
+    if not @lane.pyramid_tier(tier).all(spot => is_taken(@team, spot)) { return tier }
+  }
+
+  @lane.tier_count()
+}
