@@ -122,7 +122,7 @@ pub fn Game.step(edit self, step: Step) -> Refusal? {
   none
 }
 
-// Breaking the pot takes both hands, so it can't be done while clinging to one shoulder.
+// Breaking the pot takes both hands, so it can't be done while balancing on one shoulder.
 fn reaches_pot(lane: Lane, team: [Climber]) -> Bool {
   is_taken(team, lane.pot) and footing(team, lane.pot) is :two_shoulders(_, _)
 }

@@ -65,7 +65,7 @@ test "a bearer can't walk out from under someone, or leave a partner with too mu
   expect refusal(game, :lata, :left) == harming(:raju, :overloaded(46))
 }
 
-test "nobody can climb on someone who clings to one shoulder" {
+test "nobody can climb on someone who balances on one shoulder" {
   var game = start([:chotu, :bhima, :meera], pot_tier: 2)
   go(edit game, :meera, [:up_left])
   go(edit game, :chotu, [:up_right])

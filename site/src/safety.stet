@@ -7,7 +7,7 @@ pub type Trouble = unsupported | unbalanced | overloaded(Int) | exhausted(Int)
 
 pub data Harm { key person: Person, trouble: Trouble }
 
-// Someone who clings to one shoulder can't carry anyone.
+// Someone who balances on one shoulder can't carry anyone.
 pub spec fn is_seated(team: [Climber], climber: Climber, load: Int) -> Bool {
   match footing(team, climber.spot) {
     :ground | :two_shoulders(_, _) => true
