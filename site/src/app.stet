@@ -1,6 +1,16 @@
-import ./levels
+import ./session
 import ./stage { Stage }
+import ./words
 
 view Page() {
-  <main><Stage game={levels.all[0].start()}/></main>
+  <main>
+    <Stage/>
+    <p role="status">
+      if session.refusal is some(refusal) {
+        {words.explain(refusal)}
+      } else {
+        {words.advice(session.game, session.selected)}
+      }
+    </p>
+  </main>
 }

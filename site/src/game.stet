@@ -170,3 +170,29 @@ pub fn Game.completed_tiers(self) -> Int {
 
   @lane.tier_count()
 }
+
+// The ways in which someone has a free foothold with something under it, whether or not the rest of
+// the team could take that step.
+pub fn Game.directions_for(self, person: Person) -> List<Direction> {
+  mover = @index_of(person) else return []
+  Direction.all.filter(direction => {
+    step = Step { person, direction }
+    moved = @team_after(step)
+    @obstacle(step) is none and footing(moved, moved[mover].spot) != :thin_air
+  })
+}
+
+// What `step` would answer, without making the step.
+pub fn Game.refusal_of(self, step: Step) -> Refusal? {
+  var trial = copy self
+  trial.step(step)
+}
+
+pub fn Game.is_stuck(self) -> Bool {
+  not @is_finished()
+    and @team.all(
+      climber => Direction.all.all(
+        direction => @refusal_of(Step { person: climber.person, direction }) is not none
+      )
+    )
+}

@@ -9,7 +9,7 @@ pub const half_column = 42
 
 // This stands in for a person's height where there's nobody yet.
 const usual_height = 92
-const tallest_height = 106
+const room_for_a_tier = 98
 const foreground_depth = 92
 
 pub fn shoulder_height(person: Person) -> Int { 66 + person.weight * 4 / 9 }
@@ -46,9 +46,9 @@ pub fn pot_y(game: Game) -> Int {
 // The distance from the middle of the lane to either end.
 pub fn half_length(lane: Lane) -> Int { lane.width * half_column + 8 }
 
-pub fn top_y(lane: Lane) -> Int { -(lane.tier_count() * tallest_height + 150) }
+pub fn top_y(lane: Lane) -> Int { -(lane.tier_count() * room_for_a_tier + 140) }
 
-pub fn rope_y(lane: Lane) -> Int { top_y(lane) + 44 }
+pub fn rope_y(lane: Lane) -> Int { top_y(lane) + 34 }
 
 // The part of the picture that's always in view. The street runs on past it, to fill any window.
 pub fn view_box(lane: Lane) -> Text {

@@ -1,17 +1,118 @@
 // The picture in which the game is played.
+import ./crowd { FrontRow }
 import ./figure { Figure }
-import ./game { Game }
-import ./layout { view_box, x_of, y_of }
+import ./game { Step }
+import ./lane { Direction, Lane, Spot }
+import ./layout { half_column, rope_y, shoulder_height, view_box, x_of, y_of }
+import ./pot { HangingPot }
+import ./safety { Harm }
+import ./session
+import ./street { Cow, Street }
+import ./words
 
-pub view Stage(game: Game) {
-  <svg viewBox={view_box(game.lane)} role="group" aria-label="The street">
-    for index, climber in game.team {
-      <g
-        class="climber"
-        transform="translate({x_of(game.lane, climber.spot)} {y_of(game, climber.spot)})"
-      >
-        <Figure game={game} index={index}/>
-      </g>
+pub view Stage() {
+  live lane = session.level.lane()
+
+  <svg
+    class="stage {session.level.sky.name}"
+    viewBox={view_box(@lane)}
+    preserveAspectRatio="xMidYMax meet"
+    role="group"
+    aria-label="The street"
+  >
+    <Street lane={@lane}/>
+    <PyramidOutline lane={@lane}/>
+    if @lane.cow is some(column) {
+      <g transform="translate({x_of(@lane, Spot { tier: 0, column })} 0)"><Cow/></g>
     }
+    <FrontRow/>
+    for index, climber in session.game.team { <Teammate index={index}/> }
+    <HangingPot game={session.game}/>
+    if session.selected is some(person) {
+      for direction in session.game.directions_for(person) {
+        <Arrow step={Step { person, direction }}/>
+      }
+    }
+    for harm in session.harms { <Outcry harm={harm}/> }
   </svg>
+}
+
+// Shows where the pyramid has to stand.
+view PyramidOutline(lane: Lane) {
+  (x, half) = (x_of(lane, lane.pot), lane.tier_count() * half_column)
+
+  <path class="outline" d="M{x - half} 0 v-70 L{x} {rope_y(lane) + 50} L{x + half} -70 V0"/>
+}
+
+view Teammate(index: Int) {
+  climber = session.game.team.get(index) else return
+  person = climber.person
+  height = shoulder_height(person)
+  is_harmed = session.harms.any(harm => harm.person == person)
+
+  <g
+    class="climber"
+    class.harmed={is_harmed}
+    role="button"
+    tabindex="0"
+    aria-label={person.title}
+    aria-pressed={session.selected == person}
+    style.translate="{x_of(session.game.lane, climber.spot)}px {y_of(session.game, climber.spot)}px"
+    on.click={session.select(person)}
+    on.keydown={if is_press(event) { session.select(person) }}
+  >
+    <rect class="reach" x="-40" y={-height} width="80" height={height - 24}/>
+    <rect class="halo" x="-38" y={-height - 36} width="76" height={height + 40} rx="32"/>
+    <Figure game={session.game} index={index} is_harmed={is_harmed}/>
+  </g>
+}
+
+// A button in an SVG has to listen for its own keys.
+fn is_press(event: KeyEvent) -> Bool {
+  if event.key is not "Enter" | " " { return false }
+  event.prevent_default()
+  true
+}
+
+table degrees_of(direction: Direction) -> Int {
+  :right      => 0
+  :down_right => 55
+  :down_left  => 125
+  :left       => 180
+  :up_left    => 235
+  :up_right   => 305
+}
+
+// An arrow for a step that would be refused can still be pressed, to find out why.
+view Arrow(step: Step) {
+  mover = session.game.index_of(step.person) else return
+  target = session.game.team[mover].spot.toward(step.direction)
+
+  <g
+    class="arrow"
+    class.unsafe={session.game.refusal_of(step) is not none}
+    role="button"
+    tabindex="0"
+    aria-label="Step {step.direction.words}"
+    transform="translate({x_of(session.game.lane, target)} {y_of(session.game, target) - 52})"
+    on.click={session.move(step.direction)}
+    on.keydown={if is_press(event) { session.move(step.direction) }}
+  >
+    <circle class="reach" r="36"/>
+    <circle class="disc" r="19"/>
+    <path d="M-8 0 H8 M1 -7 L8 0 L1 7" transform="rotate({degrees_of(step.direction)})"/>
+  </g>
+}
+
+view Outcry(harm: Harm) {
+  index = session.game.index_of(harm.person) else return
+  (lane, spot) = (session.game.lane, session.game.team[index].spot)
+
+  <g
+    class="outcry"
+    transform="translate({x_of(lane, spot)} {y_of(session.game, spot) - shoulder_height(harm.person) - 32})"
+  >
+    <path d="M0 0 l-6 -7 h-24 a11 11 0 0 1 0 -22 h60 a11 11 0 0 1 0 22 h-24 z"/>
+    <text y="-14">{words.outcry(harm)}</text>
+  </g>
 }

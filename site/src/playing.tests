@@ -1,0 +1,17 @@
+// Helpers for the page tests.
+import test_tabs { BrowserTab, css, role }
+import ./levels { read_route }
+
+pub fn pick(tab: BrowserTab, name: Str) { tab.click(role(:button, name)) }
+
+// Clicks through a route such as "chotu ↗→, lata →".
+pub fn play(tab: BrowserTab, route: Str) {
+  for step in read_route(route) {
+    pick(tab, step.person.title)
+    tab.click("Step {step.direction.words}")
+  }
+}
+
+pub fn news(tab: BrowserTab) -> Text { tab.texts(css("p[role=status]")).join("") }
+
+pub fn highlighted(tab: BrowserTab) -> List<Text> { tab.texts(css(".climber.harmed .name")) }

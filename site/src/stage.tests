@@ -1,0 +1,47 @@
+import test_tabs { css, open_tab, role }
+import ./playing { highlighted, news, pick, play }
+
+with test_tabs
+
+test "each teammate wears their name and their weight" {
+  tab = open_tab("/")
+  expect tab.texts(css(".climber .name")) == ["Chotu", "Ganpat", "Lata"]
+  expect tab.texts(css(".climber .weight")) == ["24", "84", "76"]
+}
+
+test "the pot hangs between Ganpat and Lata" {
+  tab = open_tab("/")
+  expect tab.attribute(role(:img, "The pot of curd"), "style") == "translate: 42px -257px;"
+}
+
+test "a climber is offered just the free footholds that have something under them" {
+  tab = open_tab("/")
+  expect tab.count(css(".arrow")) == 0
+  pick(tab, "Chotu")
+  expect news(tab) == "Pick an arrow to move Chotu."
+  expect tab.count(css(".arrow")) == 2
+  expect tab.is_visible("Step left") and tab.is_visible("Step up and right")
+  tab.click("Step up and right")
+  expect tab.attribute(css(".climber[aria-pressed=true]"), "style") == "translate: -42px -103px;"
+}
+
+test "a refused step highlights whoever would fall, until the next pick" {
+  tab = open_tab("/")
+  play(tab, "chotu ↗, ganpat ↗")
+  expect highlighted(tab) == ["Chotu"]
+  expect news(tab) == "Chotu would have nobody to stand on."
+  expect tab.texts(css(".outcry")) == ["I'll fall!"]
+  expect tab.attribute(css(".arrow.unsafe"), "aria-label") == "Step up and right"
+  pick(tab, "Lata")
+  expect highlighted(tab) == []
+}
+
+test "breaking the pot isn't the end" {
+  tab = open_tab("/")
+  play(tab, "chotu ↗→")
+  expect tab.is_visible(role(:img, "The pot, broken"))
+  expect news(tab) == "The pot is broken! Now bring everyone down: 1 to go."
+  play(tab, "chotu →↘")
+  expect news(tab) == "The pot is broken, and everyone is safely down."
+  expect tab.count(css(".arrow")) == 0
+}

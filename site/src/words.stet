@@ -1,0 +1,57 @@
+// What the page says about a game.
+import ./game { Game, Refusal }
+import ./people { Person }
+import ./safety { Harm }
+
+pub fn explain(refusal: Refusal) -> Text {
+  match refusal {
+    :finished => "This pot is done."
+    :not_in_team => "Pick a climber first."
+    :no_foothold => "There's no foothold that way."
+    :taken => "Someone is already standing there."
+    :unsafe(harms) => harms.map(explain_harm).join(" ")
+  }
+}
+
+fn explain_harm(harm: Harm) -> Text {
+  person = harm.person
+  match harm.trouble {
+    :unsupported => "{person.title} would have nobody to stand on."
+    :unbalanced => "{person.title} would topple: nobody can carry while on one foot."
+    :overloaded(load) =>
+      "{person.title} would carry {load} kg, and can bear only {person.strength}."
+    :exhausted(load) =>
+      "{person.title} is out of stamina, and can bear only {person.easy_load()} kg now, not {load}."
+  }
+}
+
+// What someone shouts when a step is refused for their sake.
+pub fn outcry(harm: Harm) -> Text {
+  match harm.trouble {
+    :unsupported | :unbalanced => "I'll fall!"
+    :overloaded(_) => "Too heavy!"
+    :exhausted(_) => "Too tired!"
+  }
+}
+
+// The most useful thing to say about a position.
+pub fn advice(game: Game, selected: Person?) -> Text {
+  if game.is_finished() { return "The pot is broken, and everyone is safely down." }
+  if game.is_stuck() { return "Nobody can move safely from here. Undo a few moves." }
+  for i, climber in game.team {
+    if climber.stamina == 0 and game.loads[i] > climber.person.easy_load() {
+      return "{climber.person.title} is out of stamina. Your next move has to lighten that load."
+    }
+  }
+
+  if game.is_pot_broken {
+    return "The pot is broken! Now bring everyone down: {game.count_aloft()} to go."
+  }
+
+  person = selected else return "Pick a climber to move."
+  if game.directions_for(person).is_empty() {
+    return "{person.title} is hemmed in. Pick someone else."
+  }
+
+  "Pick an arrow to move {person.title}."
+}
