@@ -2,7 +2,7 @@
 import ./faces { Head, Mood, shirt_of, skin_of }
 import ./formation { footing, is_taken }
 import ./game { Game }
-import ./layout { feet_ys, half_width, shoulder_height }
+import ./layout { feet_ys, half_width, hip_y, shoulder_height }
 import ./people { Person }
 
 type ArmPose = resting | holding | balancing | raised
@@ -42,8 +42,6 @@ fn mood_of(game: Game, index: Int, is_harmed: Bool) -> Mood {
   if game.loads[index] > climber.person.easy_load() { return :straining }
   if game.is_pot_broken { :joyful } else { :calm }
 }
-
-fn hip_y(person: Person) -> Int { -shoulder_height(person) * 9 / 20 }
 
 pub view Figure(game: Game, index: Int, is_harmed: Bool = false) {
   live person = game.team[index].person

@@ -14,6 +14,8 @@ const foreground_depth = 92
 
 pub fn shoulder_height(person: Person) -> Int { 66 + person.weight * 4 / 9 }
 
+pub fn hip_y(person: Person) -> Int { -shoulder_height(person) * 9 / 20 }
+
 pub fn half_width(person: Person) -> Int { 16 + person.weight / 8 }
 
 pub fn x_of(lane: Lane, spot: Spot) -> Int { (spot.across() - (lane.width - 1)) * half_column }

@@ -2,8 +2,9 @@
 import ./crowd { FrontRow }
 import ./figure { Figure }
 import ./game { Step }
+import ./gauges { Gauge, GroundLoads }
 import ./lane { Direction, Lane, Spot }
-import ./layout { half_column, rope_y, shoulder_height, view_box, x_of, y_of }
+import ./layout { half_column, hip_y, rope_y, shoulder_height, view_box, x_of, y_of }
 import ./pot { HangingPot }
 import ./safety { Harm }
 import ./session
@@ -26,6 +27,7 @@ pub view Stage() {
       <g transform="translate({x_of(@lane, Spot { tier: 0, column })} 0)"><Cow/></g>
     }
     <FrontRow/>
+    <GroundLoads game={session.game}/>
     for index, climber in session.game.team { <Teammate index={index}/> }
     <HangingPot game={session.game}/>
     if session.selected is some(person) {
@@ -64,6 +66,9 @@ view Teammate(index: Int) {
     <rect class="reach" x="-40" y={-height} width="80" height={height - 24}/>
     <rect class="halo" x="-38" y={-height - 36} width="76" height={height + 40} rx="32"/>
     <Figure game={session.game} index={index} is_harmed={is_harmed}/>
+    <g transform="translate(0 {hip_y(person)})">
+      <Gauge climber={climber} load={session.game.loads[index]}/>
+    </g>
   </g>
 }
 

@@ -6,7 +6,7 @@
 .tower { fill: color-mix(in srgb, var(--haze) 65%, var(--sky-bottom)) }
 .tower.nearer { fill: var(--haze) }
 .tower-windows { stroke: #fff3c4; stroke-width: 8; stroke-dasharray: 9 11; opacity: 0.5 }
-.road { fill: color-mix(in srgb, #8a6a63, #241540 var(--dusk)) }
+.road { fill: color-mix(in srgb, #7a5a58, #241540 var(--dusk)) }
 .curb { fill: color-mix(in srgb, #c7a58f, #241540 var(--dusk)) }
 
 .west { --paint: #f2b66d }

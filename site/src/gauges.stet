@@ -1,0 +1,38 @@
+// The figures that are drawn over the team: what each one carries, and what the ground does.
+import ./formation { Climber, team_weight }
+import ./game { Game }
+import ./layout { x_of }
+
+const gauge_width = 54
+
+// A bar for a climber's load out of their strength, over a dot for each point of stamina.
+pub view Gauge(climber: Climber, load: Int) {
+  person = climber.person
+  left = -gauge_width / 2
+
+  <g class="gauge" class.straining={load > person.easy_load()}>
+    <rect class="backing" x={left - 2} y="-2" width={gauge_width + 4} height="27" rx="6"/>
+    <rect class="track" x={left} width={gauge_width} height="16" rx="4"/>
+    <rect class="bar" x={left} width={gauge_width * load / person.strength} height="16" rx="4"/>
+    <text class="load" y="12.5">"{load}" <tspan>"/{person.strength}"</tspan></text>
+    for point in 0..person.stamina {
+      <circle
+        class="stamina"
+        class.spent={point >= climber.stamina}
+        cx={6 * point - 3 * (person.stamina - 1)}
+        cy="20.5"
+        r="2.2"
+      />
+    }
+  </g>
+}
+
+pub view GroundLoads(game: Game) {
+  for i, load in game.loads_on_ground() key i {
+    if game.team[i].spot.tier > 0 { continue }
+    <text class="ground-load" x={x_of(game.lane, game.team[i].spot)} y="27">"{load} kg"</text>
+  }
+  <text class="ground-total" y="47">
+    "On the ground: {game.loads_on_ground().sum()} kg. The team weighs {team_weight(game.team)} kg."
+  </text>
+}

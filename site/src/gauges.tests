@@ -1,0 +1,27 @@
+import test_tabs { css, open_tab }
+import ./playing { play }
+
+with test_tabs
+
+test "the loads follow Chotu across the shoulders, and the ground always has 184 kg" {
+  tab = open_tab("/")
+  expect tab.texts(css(".load")) == ["0/12", "0/112", "0/100"]
+  expect tab.texts(css(".ground-load")) == ["24 kg", "84 kg", "76 kg"]
+  play(tab, "chotu ↗")
+  expect tab.texts(css(".load")) == ["0/12", "24/112", "0/100"]
+  expect tab.texts(css(".ground-load")) == ["108 kg", "76 kg"]
+  play(tab, "chotu →")
+  expect tab.texts(css(".load")) == ["0/12", "12/112", "12/100"]
+  expect tab.texts(css(".ground-load")) == ["96 kg", "88 kg"]
+  expect tab.attribute(css(".ground-load", text: "88 kg"), "x") == "84"
+  expect tab.texts(css(".ground-total")) == ["On the ground: 184 kg. The team weighs 184 kg."]
+}
+
+test "Lata strains under Ganpat, and loses a dot of stamina with each move" {
+  tab = open_tab("/")
+  expect tab.count(css(".stamina")) == 17
+  play(tab, "ganpat ↗, chotu ←")
+  expect tab.texts(css(".gauge.straining")) == ["84/100"]
+  expect tab.attribute(css(".straining .bar"), "width") == "45"
+  expect tab.count(css(".straining .spent")) == 2 and tab.count(css(".spent")) == 2
+}
