@@ -1,16 +1,22 @@
-import ./session
+// A puzzle about building a human pyramid at the Dahi Handi festival.
+import widgets/dialog
+import ./controls { Controls }
+import ./scoreboard { Brief, Scoreboard }
 import ./stage { Stage }
-import ./words
 
 view Page() {
-  <main>
-    <Stage/>
-    <p role="status">
-      if session.refusal is some(refusal) {
-        {words.explain(refusal)}
-      } else {
-        {words.advice(session.game, session.selected)}
-      }
-    </p>
-  </main>
+  <div class="page dark">
+    <header>
+      <h1>"Reaching the Curd Pot"</h1>
+    </header>
+    <div class="intro"><Brief/></div>
+    <main>
+      <div class="picture"><Stage/></div>
+      <Controls/>
+    </main>
+    <aside>
+      <Scoreboard/>
+    </aside>
+    <dialog.ConfirmDialog/>
+  </div>
 }

@@ -15,3 +15,5 @@ pub fn play(tab: BrowserTab, route: Str) {
 pub fn news(tab: BrowserTab) -> Text { tab.texts(css("p[role=status]")).join("") }
 
 pub fn highlighted(tab: BrowserTab) -> List<Text> { tab.texts(css(".climber.harmed .name")) }
+
+pub fn moves(tab: BrowserTab) -> Text { tab.texts(css(".moves")).join("") }

@@ -1,0 +1,18 @@
+.page { display: grid; grid-template-columns: minmax(0, 1fr) }
+header { display: flex; align-items: center; gap: 0.15rem; padding: 0.6rem 0.6rem 0.4rem 1rem }
+h1 { flex: 1; margin: 0; color: var(--marigold); font-size: 1.15rem }
+.intro { padding: 0.25rem 1rem 0.75rem }
+main { display: grid; grid-template: minmax(0, 1fr) auto / minmax(0, 1fr) }
+.picture :global(svg) { max-height: 88dvh }
+aside { display: flex; flex-direction: column; gap: 0.75rem; padding: 0.75rem 1rem }
+
+@media (min-width: 900px) {
+  .page {
+    height: 100dvh;
+    grid-template: "main header" auto "main intro" auto "main aside" minmax(0, 1fr) / minmax(0, 1fr) 23rem;
+  }
+
+  main { grid-area: main }
+  .picture :global(svg) { max-height: none }
+  aside { overflow-y: auto; padding-top: 0 }
+}
