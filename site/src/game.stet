@@ -1,4 +1,5 @@
 // One try at a pot. A Game changes only by `step`, so the claims on its type always hold.
+import json { Json }
 import ./formation { Climber, footing, is_supported, is_taken, team_weight }
 import ./lane { Direction, Lane, Spot }
 import ./loads { are_true_loads, ground_loads, shoulder_loads }
@@ -6,6 +7,7 @@ import ./people { Person }
 import ./safety { Harm, find_harms, is_safe, is_seated, names_the_unsafe }
 
 pub data Step { person: Person, direction: Direction }
+pub Step is Json
 
 pub type Refusal = finished | not_in_team | no_foothold | taken | unsafe(List<Harm>)
 

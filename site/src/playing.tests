@@ -17,3 +17,8 @@ pub fn news(tab: BrowserTab) -> Text { tab.texts(css("p[role=status]")).join("")
 pub fn highlighted(tab: BrowserTab) -> List<Text> { tab.texts(css(".climber.harmed .name")) }
 
 pub fn moves(tab: BrowserTab) -> Text { tab.texts(css(".moves")).join("") }
+
+pub fn choose_level(tab: BrowserTab, title: Str) {
+  tab.click(css(".current button"))
+  tab.click(css(".choice", showing: title))
+}

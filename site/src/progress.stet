@@ -1,16 +1,56 @@
-// A game is kept as the list of its steps, and everything else is worked out from those.
+// What's saved. A game is kept as the list of its steps, and is played through the rules again when
+// it's read, so no saved text can put the team in a position that the rules forbid.
+import json { Json }
 import ./game { Game, Step }
 import ./levels { Level }
 
+// The maps' keys are levels' ids.
+pub data Progress {
+  level_id: Text = "",
+  routes: Map<Text, List<Step>> = Map(),
+  fewest_moves: Map<Text, Int> = Map(),
+}
+
+pub Progress is Json
+
 pub data Attempt { game: Game, route: List<Step> }
 
-// Plays the steps from the start of the level, up to the first one that's refused.
-pub fn replay(level: Level, steps: [Step]) -> Attempt {
+// Plays the saved steps from the start of the level, up to the first one that's refused.
+pub fn Progress.attempt(self, level: Level) -> Attempt {
   var attempt = Attempt { game: level.start(), route: [] }
+  steps = @routes.get(level.id) else return attempt
   for step in steps {
     if attempt.game.step(step) is not none { break }
     attempt.route.push(step)
   }
 
   attempt
+}
+
+// A step that the rules refuse is left out.
+pub fn Progress.add_step(edit self, level: Level, step: Step) {
+  var attempt = @attempt(level)
+  if attempt.game.step(step) is not none { return }
+  @routes[level.id] = attempt.route + [step]
+  if attempt.game.is_finished() {
+    moves = attempt.route.size + 1
+    @fewest_moves[level.id] = min(moves, @fewest_moves.get(level.id) else moves)
+  }
+}
+
+// Goes back to the position after the first `moves` steps.
+pub fn Progress.rewind(edit self, level: Level, moves: Size) {
+  var route = @attempt(level).route
+  route.truncate(moves)
+  @routes[level.id] = route
+}
+
+pub fn Progress.stars(self, level: Level) -> Int {
+  @fewest_moves.get(level.id).map(moves => level.stars_for(moves)) else 0
+}
+
+// The level after this one, or after the last, the first that has never been finished.
+pub fn Progress.next_level(self, index: Int) -> Level? {
+  if index + 1 < levels.all.size { return levels.all[index + 1] }
+  levels.all.first_where(level => not @fewest_moves.has(level.id))
 }

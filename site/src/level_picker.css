@@ -1,0 +1,17 @@
+.current { display: flex; align-items: center; gap: 0.75rem; margin-bottom: 0.5rem; font-size: 1.2rem }
+.choices { display: grid; grid-template-columns: 1fr 1fr; gap: 0.5rem }
+
+.choice {
+  display: grid;
+  align-content: space-between;
+  gap: 0;
+  padding: 0.5rem 0.75rem;
+  border: 1px solid transparent;
+  border-radius: var(--radius);
+  background: #ffffff10;
+  text-align: start;
+}
+
+.choice:hover { background: #ffffff22 }
+.choice[aria-current="true"] { border-color: var(--marigold) }
+.total { align-self: center; margin-inline-end: auto }
