@@ -4,9 +4,9 @@
 
 :root {
   --marigold: #ffc247;
-  --background: #231224;
-  --card: #2e1830;
-  --popover: #2e1830;
+  --background: light-dark(white, #231224);
+  --card: light-dark(white, #2e1830);
+  --popover: light-dark(white, #2e1830);
   --radius: 10px;
   --font-heading: Rockwell, Georgia, "DejaVu Serif", serif;
 }

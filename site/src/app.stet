@@ -4,6 +4,7 @@ import ./controls { Controls }
 import ./level_picker { LevelPicker }
 import ./session
 import ./victory { Victory }
+import ./roster { Roster }
 import ./scoreboard { Brief, Scoreboard }
 import ./stage { Stage }
 
@@ -22,6 +23,7 @@ view Page() {
     </main>
     <aside>
       <Scoreboard/>
+      <Roster/>
     </aside>
     <dialog.ConfirmDialog/>
   </div>
