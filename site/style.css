@@ -7,6 +7,10 @@
   --background: light-dark(white, #231224);
   --card: light-dark(white, #2e1830);
   --popover: light-dark(white, #2e1830);
+  --secondary: light-dark(white, #55304f);
+  --accent: light-dark(white, #55304f);
+  --muted: light-dark(white, #43233f);
+  --muted-foreground: light-dark(#555, #cdb9c9);
   --radius: 10px;
   --font-heading: Rockwell, Georgia, "DejaVu Serif", serif;
 }

@@ -3,7 +3,7 @@ header { display: flex; align-items: center; gap: 0.15rem; padding: 0.6rem 0.6re
 h1 { flex: 1; margin: 0; color: var(--marigold); font-size: 1.15rem }
 .intro { padding: 0.25rem 1rem 0.75rem }
 main { display: grid; grid-template: minmax(0, 1fr) auto / minmax(0, 1fr) }
-.picture { position: relative }
+.picture { position: relative; overflow: clip }
 .picture :global(.stage) { max-height: 88dvh }
 aside { display: flex; flex-direction: column; gap: 0.75rem; padding: 0.75rem 1rem }
 
@@ -14,6 +14,6 @@ aside { display: flex; flex-direction: column; gap: 0.75rem; padding: 0.75rem 1r
   }
 
   main { grid-area: main }
-  .picture :global(.stage) { max-height: none }
+  .picture :global(.stage) { width: 88%; max-height: none }
   aside { overflow-y: auto; padding-top: 0 }
 }

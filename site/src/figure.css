@@ -1,5 +1,5 @@
 .limb { fill: none; stroke-linecap: round; stroke-linejoin: round; transition: d 0.3s }
-.shorts { stroke: #fffaf0; stroke-dasharray: 17 99 }
+.shorts { stroke: #fffaf0; stroke-dasharray: 22 99 }
 .sleeve { stroke-dasharray: 9 99 }
 .name, .weight { fill: white; font-weight: 700; text-anchor: middle }
 .name { font-size: 10.5px }

@@ -65,7 +65,7 @@ view Leg(person: Person, pose: LegPose) {
   hip = hip_y(person)
   (knee_x, knee_y, foot_x, foot_y) = match pose {
     :grounded => (13, hip / 2, 13, -4)
-    :planted(drop) => (20, (hip + drop) / 2, 19, drop - 4)
+    :planted(drop) => (17, (hip + drop) / 2, 18, drop - 4)
     :lifted => (25, hip * 2 / 3, 9, -11)
   }
 
@@ -73,7 +73,7 @@ view Leg(person: Person, pose: LegPose) {
 
   <path
     class="limb"
-    d="{thigh} L{foot_x} {foot_y} h5"
+    d="{thigh} L{foot_x} {foot_y} h4"
     stroke={skin_of(person)}
     stroke-width={half_width(person) / 2 - 1}
   />

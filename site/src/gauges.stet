@@ -3,7 +3,7 @@ import ./formation { Climber, team_weight }
 import ./game { Game }
 import ./layout { x_of }
 
-const gauge_width = 54
+const gauge_width = 46
 
 // A bar for a climber's load out of their strength, over a dot for each point of stamina.
 pub view Gauge(climber: Climber, load: Int) {
@@ -11,17 +11,17 @@ pub view Gauge(climber: Climber, load: Int) {
   left = -gauge_width / 2
 
   <g class="gauge" class.straining={load > person.easy_load()}>
-    <rect class="backing" x={left - 2} y="-2" width={gauge_width + 4} height="27" rx="6"/>
-    <rect class="track" x={left} width={gauge_width} height="16" rx="4"/>
-    <rect class="bar" x={left} width={gauge_width * load / person.strength} height="16" rx="4"/>
-    <text class="load" y="12.5">"{load}" <tspan>"/{person.strength}"</tspan></text>
+    <rect class="backing" x={left - 1} y="-1" width={gauge_width + 2} height="23" rx="5"/>
+    <rect class="track" x={left} width={gauge_width} height="15" rx="4"/>
+    <rect class="bar" x={left} width={gauge_width * load / person.strength} height="15" rx="4"/>
+    <text class="load" y="12">"{load}" <tspan>"/{person.strength}"</tspan></text>
     for point in 0..person.stamina {
       <circle
         class="stamina"
         class.spent={point >= climber.stamina}
-        cx={6 * point - 3 * (person.stamina - 1)}
-        cy="20.5"
-        r="2.2"
+        cx={2.7 * F64(2 * point + 1 - person.stamina)}
+        cy="18.5"
+        r="2"
       />
     }
   </g>

@@ -22,6 +22,6 @@ test "Lata strains under Ganpat, and loses a dot of stamina with each move" {
   expect tab.count(css(".stamina")) == 17
   play(tab, "ganpat ↗, chotu ←")
   expect tab.texts(css(".gauge.straining")) == ["84/100"]
-  expect tab.attribute(css(".straining .bar"), "width") == "45"
+  expect tab.attribute(css(".straining .bar"), "width") == "38"
   expect tab.count(css(".straining .spent")) == 2 and tab.count(css(".spent")) == 2
 }

@@ -8,11 +8,11 @@ import ./people { Person }
 pub const half_column = 42
 
 // This stands in for a person's height where there's nobody yet.
-const usual_height = 92
-const room_for_a_tier = 98
+const usual_height = 106
+const room_for_a_tier = 112
 const foreground_depth = 92
 
-pub fn shoulder_height(person: Person) -> Int { 66 + person.weight * 4 / 9 }
+pub fn shoulder_height(person: Person) -> Int { 84 + person.weight * 4 / 9 }
 
 pub fn hip_y(person: Person) -> Int { -shoulder_height(person) * 9 / 20 }
 
@@ -48,7 +48,10 @@ pub fn pot_y(game: Game) -> Int {
 // The distance from the middle of the lane to either end.
 pub fn half_length(lane: Lane) -> Int { lane.width * half_column + 8 }
 
-pub fn top_y(lane: Lane) -> Int { -(lane.tier_count() * room_for_a_tier + 140) }
+// The distance from the middle of the lane to the houses on either side.
+pub fn wall_x(lane: Lane) -> Int { half_length(lane) + 6 }
+
+pub fn top_y(lane: Lane) -> Int { -(lane.tier_count() * room_for_a_tier + 150) }
 
 pub fn rope_y(lane: Lane) -> Int { top_y(lane) + 34 }
 

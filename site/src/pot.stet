@@ -1,11 +1,11 @@
 // The pot of curd, on its garland of marigolds.
 import ./game { Game }
-import ./layout { half_length, pot_y, rope_y, x_of }
+import ./layout { pot_y, rope_y, wall_x, x_of }
 import ./scatter { festive_color, scatter }
 
 pub view HangingPot(game: Game) {
   (x, y, knot_y) = (x_of(game.lane, game.lane.pot), pot_y(game), rope_y(game.lane))
-  wall = half_length(game.lane) + 30
+  wall = wall_x(game.lane)
   garland = "M{-wall} {knot_y - 34} Q{(x - wall) / 2} {knot_y - 8} {x} {knot_y}"
     + " Q{(x + wall) / 2} {knot_y - 8} {wall} {knot_y - 34}"
 

@@ -1,4 +1,13 @@
-.stage { display: block; width: 100%; height: 100%; user-select: none; touch-action: manipulation }
+/* The street spills out of the SVG, to fill the box that it's in. */
+.stage {
+  display: block;
+  width: 100%;
+  height: 100%;
+  margin: auto;
+  overflow: visible;
+  user-select: none;
+  touch-action: manipulation;
+}
 
 .morning { --sky-top: #7cc4ee; --sky-bottom: #ffeccb; --haze: #cdc9dc; --dusk: 0% }
 .noon { --sky-top: #4aa8e8; --sky-bottom: #dcf3f7; --haze: #b9d6e4; --dusk: 0% }
@@ -10,14 +19,11 @@
 .climber, .arrow { cursor: pointer; outline: none; -webkit-tap-highlight-color: transparent }
 .climber { transition: translate 0.3s ease-out }
 
-/* Halos overlap, so they mustn't take a click that's meant for a neighbor. */
-.halo { fill: transparent; stroke-width: 2.5; pointer-events: none; transition: fill 0.15s }
 .reach { fill: transparent }
-.climber:hover .halo { fill: #fff6 }
-.climber[aria-pressed="true"] .halo { fill: #fff2a8b0; stroke: #ffb020 }
-.climber.harmed .halo { fill: #ff5c5c88; stroke: #d61f2c; stroke-width: 4 }
-.climber.harmed { animation: shake 0.12s 4 }
-.climber:focus-visible .halo, .arrow:focus-visible .disc { stroke: #241540; stroke-width: 4 }
+.climber:hover .figure { filter: url(#pointed-at) }
+.climber[aria-pressed="true"] .figure { filter: url(#picked) }
+.climber.harmed .figure { filter: url(#harmed); animation: shake 0.12s 4 }
+:focus-visible > .reach { stroke: #241540; stroke-width: 2.5; rx: 10px }
 
 .disc { fill: #ffd23f; stroke: white; stroke-width: 3; filter: drop-shadow(0 2px 2px #0006); transition: scale 0.12s }
 .arrow path { fill: none; stroke: #3b1d12; stroke-width: 3.5; stroke-linecap: round; stroke-linejoin: round }

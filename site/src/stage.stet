@@ -4,7 +4,7 @@ import ./figure { Figure }
 import ./game { Step }
 import ./gauges { Gauge, GroundLoads }
 import ./lane { Direction, Lane, Spot }
-import ./layout { half_column, hip_y, rope_y, shoulder_height, view_box, x_of, y_of }
+import ./layout { half_column, half_length, hip_y, rope_y, shoulder_height, view_box, x_of, y_of }
 import ./pot { HangingPot }
 import ./safety { Harm }
 import ./session
@@ -16,11 +16,13 @@ pub view Stage() {
 
   <svg
     class="stage {session.level.sky.name}"
+    style.max-width="{2.7 * F64(half_length(@lane))}px"
     viewBox={view_box(@lane)}
     preserveAspectRatio="xMidYMax meet"
     role="group"
     aria-label="The street"
   >
+    <Highlights/>
     <Street lane={@lane}/>
     <PyramidOutline lane={@lane}/>
     if @lane.cow is some(column) {
@@ -39,11 +41,30 @@ pub view Stage() {
   </svg>
 }
 
+// The outlines that stage.css puts around a figure.
+view Highlights() {
+  <defs>
+    <filter id="pointed-at" x="-30%" width="160%"><Outline color="white"/></filter>
+    <filter id="picked" x="-30%" width="160%"><Outline color="#ffe95c"/></filter>
+    <filter id="harmed" x="-30%" width="160%"><Outline color="#f01428"/></filter>
+  </defs>
+}
+
+view Outline(color: Literal) {
+  <feGaussianBlur in="SourceAlpha" stdDeviation="3"/>
+  <feComponentTransfer result="shape">
+    <feFuncA type="linear" slope="14" intercept="-0.3"/>
+  </feComponentTransfer>
+  <feFlood flood-color={color}/>
+  <feComposite operator="in" in2="shape"/>
+  <feComposite in="SourceGraphic"/>
+}
+
 // Shows where the pyramid has to stand.
 view PyramidOutline(lane: Lane) {
   (x, half) = (x_of(lane, lane.pot), lane.tier_count() * half_column)
 
-  <path class="outline" d="M{x - half} 0 v-70 L{x} {rope_y(lane) + 50} L{x + half} -70 V0"/>
+  <path class="outline" d="M{x - half} 0 v-100 L{x} {rope_y(lane) + 50} L{x + half} -70 V0"/>
 }
 
 view Teammate(index: Int) {
@@ -64,9 +85,8 @@ view Teammate(index: Int) {
     on.keydown={if is_press(event) { session.select(person) }}
   >
     <rect class="reach" x="-40" y={-height} width="80" height={height - 24}/>
-    <rect class="halo" x="-38" y={-height - 36} width="76" height={height + 40} rx="32"/>
-    <Figure game={session.game} index={index} is_harmed={is_harmed}/>
-    <g transform="translate(0 {hip_y(person)})">
+    <g class="figure"><Figure game={session.game} index={index} is_harmed={is_harmed}/></g>
+    <g transform="translate(0 {hip_y(person) - 16})">
       <Gauge climber={climber} load={session.game.loads[index]}/>
     </g>
   </g>
@@ -99,7 +119,7 @@ view Arrow(step: Step) {
     role="button"
     tabindex="0"
     aria-label="Step {step.direction.words}"
-    transform="translate({x_of(session.game.lane, target)} {y_of(session.game, target) - 52})"
+    transform="translate({x_of(session.game.lane, target)} {y_of(session.game, target) - 62})"
     on.click={session.move(step.direction)}
     on.keydown={if is_press(event) { session.move(step.direction) }}
   >

@@ -11,7 +11,7 @@ test "each teammate wears their name and their weight" {
 
 test "the pot hangs between Ganpat and Lata" {
   tab = open_tab("/")
-  expect tab.attribute(role(:img, "The pot of curd"), "style") == "translate: 42px -257px;"
+  expect tab.attribute(role(:img, "The pot of curd"), "style") == "translate: 42px -289px;"
 }
 
 test "a climber is offered just the free footholds that have something under them" {
@@ -22,7 +22,7 @@ test "a climber is offered just the free footholds that have something under the
   expect tab.count(css(".arrow")) == 2
   expect tab.is_visible("Step left") and tab.is_visible("Step up and right")
   tab.click("Step up and right")
-  expect tab.attribute(css(".climber[aria-pressed=true]"), "style") == "translate: -42px -103px;"
+  expect tab.attribute(css(".climber[aria-pressed=true]"), "style") == "translate: -42px -121px;"
 }
 
 test "a refused step highlights whoever would fall, until the next pick" {

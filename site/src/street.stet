@@ -1,7 +1,7 @@
 // The street behind the team. Its colors come from the time of day, in stage.css.
 import ./crowd { Onlooker }
 import ./lane { Lane }
-import ./layout { half_length, rope_y, top_y }
+import ./layout { half_length, rope_y, top_y, wall_x }
 import ./scatter { festive_color, scatter }
 
 // The backdrop is drawn this far in every direction, which is past the edge of any window.
@@ -20,11 +20,11 @@ pub view Street(lane: Lane) {
   <Skyline height={-top_y(lane) / 2}/>
   <rect class="road" x={-reach} width={2 * reach} height={reach}/>
   <rect class="curb" x={-reach} y="-8" width={2 * reach} height="14"/>
-  <g class="west" transform="translate({-half_length(lane) - 30} -8) scale(-1 1)">
+  <g class="west" transform="translate({-wall_x(lane)} -8) scale(-1 1)">
     <Chawl seed={3}/>
   </g>
-  <g class="east" transform="translate({half_length(lane) + 30} -8)"><Chawl seed={50}/></g>
-  <Bunting half_span={half_length(lane) + 30} y={rope_y(lane) + 30}/>
+  <g class="east" transform="translate({wall_x(lane)} -8)"><Chawl seed={50}/></g>
+  <Bunting half_span={wall_x(lane)} y={rope_y(lane) + 30}/>
 }
 
 view Heavens(lane: Lane) {
@@ -79,7 +79,7 @@ view Chawl(seed: Int) {
 view Balcony(seed: Int) {
   <path class="doors" d="M26 -42 h{reach}"/>
   for i in 0..3 {
-    <g transform="translate({14 + i * 120 + scatter(seed + i, 70)} -10)">
+    <g transform="translate({8 + i * 90 + scatter(seed + i, 30)} -10)">
       <Onlooker seed={seed + i}/>
     </g>
   }
