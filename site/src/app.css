@@ -7,6 +7,26 @@ main { display: grid; grid-template: minmax(0, 1fr) auto / minmax(0, 1fr) }
 .picture :global(.stage) { max-height: 88dvh }
 aside { display: flex; flex-direction: column; gap: 0.75rem; padding: 0.75rem 1rem }
 
+.cheer {
+  position: absolute;
+  inset: 1.5% 0 auto;
+  width: fit-content;
+  margin: auto;
+  padding: 0.15em 0.9em;
+  border: 3px solid white;
+  border-radius: 2em;
+  background: #c81f62;
+  color: white;
+  font: 700 clamp(0.9rem, 2.4vw, 2rem) / 1.3 var(--font-heading);
+  pointer-events: none;
+  rotate: -2deg;
+  animation: burst 0.4s cubic-bezier(0.3, 1.8, 0.5, 1);
+}
+
+@keyframes burst {
+  from { scale: 0.3 }
+}
+
 @media (min-width: 900px) {
   .page {
     height: 100dvh;

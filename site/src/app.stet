@@ -1,6 +1,9 @@
 // A puzzle about building a human pyramid at the Dahi Handi festival.
+import icons { Icon }
 import widgets/dialog
+import widgets/tooltips
 import ./controls { Controls }
+import ./drums
 import ./level_picker { LevelPicker }
 import ./session
 import ./victory { Victory }
@@ -12,11 +15,15 @@ view Page() {
   <div class="page dark">
     <header>
       <h1>"Reaching the Curd Pot"</h1>
+      <SoundButton/>
     </header>
     <div class="intro"><LevelPicker/><Brief/></div>
     <main>
       <div class="picture">
         <Stage key={session.level.id}/>
+        <div aria-live="polite">
+          if session.cheer is some(cheer) { <strong class="cheer" key={cheer}>{cheer}</strong> }
+        </div>
         if session.game.is_finished() { <Victory/> }
       </div>
       <Controls/>
@@ -26,5 +33,14 @@ view Page() {
       <Roster/>
     </aside>
     <dialog.ConfirmDialog/>
+    <tooltips.Tooltips/>
   </div>
+}
+
+view SoundButton() {
+  label = if drums.is_muted { "Turn sound on" } else { "Turn sound off" }
+
+  <button class="ghost icon" aria-label={label} data-tip={label} on.click={drums.toggle_sound()}>
+    <Icon name={if drums.is_muted { icons.volume_x } else { icons.volume_2 }}/>
+  </button>
 }

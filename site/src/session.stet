@@ -1,22 +1,27 @@
 // The state of play, and what the player can do to it.
 import storage
 import widgets/dialog
-import ./game { Refusal, Step }
+import ./drums
+import ./game { Game, Refusal, Step }
 import ./lane { Direction }
 import ./levels { Level }
 import ./people { Person }
 import ./progress { Progress }
 import ./safety { Harm }
+import ./words
 
 // Starting over asks first, if it would throw away more moves than this.
 const few_moves = 4
 
-live saved = storage.slot("progress", Progress {}, on.outside_change: select(none))
+live saved = storage.slot("progress", Progress {}, on.outside_change: settle())
 
 pub var selected: Person? = none
 
 // Why the last step was refused. It stays up until the player does something else.
 pub var refusal: Refusal? = none
+
+// What the crowd is shouting.
+pub var cheer: Text? = none
 
 pub live record = @saved.value
 pub live level_index = levels.all.find_where(it => it.id == @record.level_id) else 0
@@ -32,18 +37,50 @@ pub fn select(person: Person?) {
   @refusal = none
 }
 
+// Clears all that was about the last position, when the game jumps to another.
+fn settle() {
+  select(none)
+  @cheer = none
+}
+
 pub fn move(direction: Direction) {
   person = @selected else return
   (current, step) = (@level, Step { person, direction })
   @refusal = @game.refusal_of(step)
-  if @refusal is not none { return }
+  if @refusal is not none {
+    drums.stumble()
+    return
+  }
+
+  before = @game
   @saved.change(it => it.add_step(current, step))
+  react_to_step(before)
+}
+
+fn react_to_step(before: Game) {
+  if words.cheer_for(before, @game) is some(shouted) {
+    shout(shouted)
+    drums.cheer(@game.completed_tiers())
+  } else if @game.is_finished() {
+    @cheer = none
+    drums.cheer(@game.lane.tier_count())
+  } else {
+    drums.footstep()
+  }
+}
+
+action shout(text: Text) {
+  restart if running
+
+  @cheer = text
+  await sleep(2500ms)
+  @cheer = none
 }
 
 pub fn undo() {
   last = @route.last() else return
-  select(last.person)
   rewind(@level, @moves - 1)
+  select(last.person)
 }
 
 pub action start_over() {
@@ -57,15 +94,17 @@ pub action start_over() {
     if not is_sure { return }
   }
 
-  select(none)
   rewind(asked_about, 0)
 }
 
-fn rewind(which: Level, moves_kept: Size) { @saved.change(it => it.rewind(which, moves_kept)) }
+fn rewind(which: Level, moves_kept: Size) {
+  settle()
+  @saved.change(it => it.rewind(which, moves_kept))
+}
 
 // A level goes on from where it was left, unless it was finished.
 pub fn open_level(chosen: Level) {
-  select(none)
+  settle()
   if @record.attempt(chosen).game.is_finished() { rewind(chosen, 0) }
   @saved.change(it => it.level_id = chosen.id)
 }

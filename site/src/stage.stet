@@ -17,6 +17,7 @@ pub view Stage() {
   <svg
     class="stage {session.level.sky.name}"
     style.max-width="{2.7 * F64(half_length(@lane))}px"
+    class.cheering={session.cheer is not none or session.game.is_finished()}
     viewBox={view_box(@lane)}
     preserveAspectRatio="xMidYMax meet"
     role="group"

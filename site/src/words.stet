@@ -55,3 +55,16 @@ pub fn advice(game: Game, selected: Person?) -> Text {
 
   "Pick an arrow to move {person.title}."
 }
+
+// What the crowd shouts after a step, if anything. Once the pot is broken, tiers no longer count.
+pub fn cheer_for(before: Game, after: Game) -> Text? {
+  if before.is_pot_broken { return none }
+  if after.is_pot_broken { return "Govinda ala re!" }
+  tiers = after.completed_tiers()
+  if tiers <= before.completed_tiers() { return none }
+  match tiers {
+    1 => "The base is set! Chala!"
+    2 => "Two tiers! Shabash!"
+    else => "Three tiers! Wah, wah!"
+  }
+}

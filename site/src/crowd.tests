@@ -1,0 +1,38 @@
+import test_tabs { BrowserTab, css, open_tab, wait }
+import ./playing { choose_level, play }
+
+with test_tabs
+
+// Plays on once the crowd has gone quiet, and returns what it then shouts.
+fn cheers_after(tab: BrowserTab, route: Str) -> List<Text> {
+  wait(3s)
+  play(tab, route)
+  expect tab.count(css(".cheering")) == tab.count(css(".cheer"))
+  tab.texts(css(".cheer"))
+}
+
+test "the crowd cheers each tier as it's completed, and no other step" {
+  tab = open_tab("/")
+  choose_level(tab, "Uncle Omkar")
+  expect cheers_after(tab, "chotu ↗→→, omkar ↗, lata ←") == []
+  expect cheers_after(tab, "omkar ↘") == ["The base is set! Chala!"]
+  expect cheers_after(tab, "sachin ↖") == []
+  expect cheers_after(tab, "sachin ←") == ["Two tiers! Shabash!"]
+  expect cheers_after(tab, "dev ↗, chotu ↗") == []
+  expect cheers_after(tab, "dev →") == ["Govinda ala re!"]
+  expect cheers_after(tab, "dev ←") == []
+}
+
+test "Undo stops the cheer" {
+  tab = open_tab("/")
+  expect cheers_after(tab, "chotu ↗→") == ["Govinda ala re!"]
+  tab.click("Undo")
+  expect tab.count(css(".cheer, .cheering")) == 0
+}
+
+test "the sound stays off after a reload" {
+  tab = open_tab("/")
+  tab.click("Turn sound off")
+  tab.reload()
+  expect tab.is_visible("Turn sound on")
+}
