@@ -7,8 +7,8 @@
   --background: light-dark(white, #231224);
   --card: light-dark(white, #2e1830);
   --popover: light-dark(white, #2e1830);
-  --secondary: light-dark(white, #55304f);
-  --accent: light-dark(white, #55304f);
+  --secondary: light-dark(white, #4f2b4a);
+  --accent: light-dark(white, #4f2b4a);
   --muted: light-dark(white, #43233f);
   --muted-foreground: light-dark(#555, #cdb9c9);
   --radius: 10px;

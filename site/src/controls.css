@@ -13,4 +13,5 @@
 
 /* There's room for two lines, so that the picture doesn't jump when the news changes. */
 p { flex: 1 1 20rem; align-content: center; min-height: 2lh; margin: 0; font-size: 1rem }
+.hint { min-width: 6.5em }
 .buttons { display: flex; gap: 0.5rem }

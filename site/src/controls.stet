@@ -1,11 +1,13 @@
 // The strip under the picture, which says what has just happened and has the buttons for play.
 import icons { Icon }
+import ./hints
 import ./session
 import ./words
 
-live news = match session.refusal {
-  some(refusal) => words.explain(refusal)
-  none => words.advice(session.game, session.selected)
+live news = match (session.refusal, hints.hint) {
+  (some(refusal), _) => words.explain(refusal)
+  (none, some(hint)) => hints.describe(hint)
+  (none, none) => words.advice(session.game, session.selected)
 }
 
 pub view Controls() {
@@ -17,6 +19,10 @@ pub view Controls() {
       </button>
       <button disabled={session.moves == 0} on.click={session.start_over()}>
         <Icon name={icons.rotate_ccw}/>"Restart"
+      </button>
+      <button class="hint" disabled={session.game.is_finished()} on.click={hints.press()}>
+        <Icon name={icons.lightbulb}/>
+        if hints.suggested_step is none { "Hint" } else { "Do it" }
       </button>
     </div>
   </div>

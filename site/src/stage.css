@@ -28,12 +28,17 @@
 .disc { fill: #ffd23f; stroke: white; stroke-width: 3; filter: drop-shadow(0 2px 2px #0006); transition: scale 0.12s }
 .arrow path { fill: none; stroke: #3b1d12; stroke-width: 3.5; stroke-linecap: round; stroke-linejoin: round }
 .arrow:hover .disc { scale: 1.15 }
+.suggested .disc { fill: #7fdca0; animation: beckon 0.5s ease-in-out infinite alternate }
 .unsafe .disc { fill: #fff0f0; stroke: #d61f2c; stroke-width: 2; stroke-dasharray: 5 4; filter: none }
 .unsafe path { stroke: #d61f2c }
 
 .outcry { pointer-events: none }
 .outcry path { fill: #c51624; stroke: white; stroke-width: 1.5 }
 .outcry text { fill: white; font-size: 12px; font-weight: 700; text-anchor: middle }
+
+@keyframes beckon {
+  to { scale: 1.25 }
+}
 
 @keyframes shake {
   25% { rotate: -3deg }

@@ -3,6 +3,7 @@ import ./crowd { FrontRow }
 import ./figure { Figure }
 import ./game { Step }
 import ./gauges { Gauge, GroundLoads }
+import ./hints
 import ./lane { Direction, Lane, Spot }
 import ./layout { half_column, half_length, hip_y, rope_y, shoulder_height, view_box, x_of, y_of }
 import ./pot { HangingPot }
@@ -116,6 +117,7 @@ view Arrow(step: Step) {
 
   <g
     class="arrow"
+    class.suggested={hints.suggested_step == step}
     class.unsafe={session.game.refusal_of(step) is not none}
     role="button"
     tabindex="0"

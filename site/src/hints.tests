@@ -1,0 +1,46 @@
+import test_tabs { css, open_tab, wait }
+import ./playing { choose_level, moves, news, play }
+
+with test_tabs
+
+test "a hint points at a step, and a second press makes it" {
+  tab = open_tab("/")
+  tab.click("Hint")
+  expect news(tab) == "Move Chotu up and right. The coach can finish in 4 moves."
+  expect tab.name_of(css(".arrow.suggested")) == "Step up and right" and moves(tab) == "0"
+  tab.click("Do it")
+  expect moves(tab) == "1" and tab.count(css(".suggested")) == 0
+}
+
+test "hints lead home from off the level's route, in as many moves as the coach said" {
+  tab = open_tab("/")
+  play(tab, "chotu ←")
+  for left in ["5 moves", "4 moves", "3 moves", "2 moves", "1 move"] {
+    tab.click("Hint")
+    wait(1s)
+    expect news(tab).ends_with("The coach can finish in {left}.")
+    tab.click("Do it")
+  }
+
+  expect tab.is_visible("All down in 6 moves!") and tab.is_disabled("Hint")
+}
+
+test "a hint that's overtaken by a move never shows" {
+  tab = open_tab("/")
+  play(tab, "chotu ←")
+  tab.click("Hint")
+  expect news(tab) == "The coach is thinking…"
+  play(tab, "lata →")
+  wait(1s)
+  expect news(tab) == "Pick an arrow to move Lata."
+}
+
+test "at a dead end, both the page and the coach say to undo" {
+  tab = open_tab("/")
+  choose_level(tab, "The Cow Won't Move")
+  play(tab, "yusuf ↖, ganpat ←→←→, yusuf ←")
+  expect news(tab) == "Nobody can move safely from here. Undo a few moves."
+  tab.click("Hint")
+  wait(1s)
+  expect news(tab).starts_with("The coach can't see a way to finish from here.")
+}
