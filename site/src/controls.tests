@@ -1,10 +1,10 @@
-import test_tabs { css, open_tab, role }
-import ./playing { highlighted, moves, news, play }
+import test_tabs { css, role }
+import ./playing { highlighted, moves, news, open_quiet_tab, play }
 
 with test_tabs
 
 test "the goals are ticked off in turn" {
-  tab = open_tab("/")
+  tab = open_quiet_tab()
   expect tab.texts(css(".par")) == ["4"]
   expect tab.texts(css(".goal")) == ["Tiers: 1 of 2", "Break the pot", "Everyone down"]
   play(tab, "lata →")
@@ -16,7 +16,7 @@ test "the goals are ticked off in turn" {
 }
 
 test "a refused step isn't counted as a move" {
-  tab = open_tab("/")
+  tab = open_quiet_tab()
   play(tab, "ganpat ↖")
   expect news(tab) == "Chotu would carry 84 kg, and can bear only 12."
   expect highlighted(tab) == ["Chotu"]
@@ -24,14 +24,14 @@ test "a refused step isn't counted as a move" {
 }
 
 test "Undo mends the pot" {
-  tab = open_tab("/")
+  tab = open_quiet_tab()
   play(tab, "chotu ↗→")
   tab.click("Undo")
   expect moves(tab) == "1" and tab.is_visible(role(:img, "The pot of curd"))
 }
 
 test "someone who runs out of stamina has to be relieved, and Undo gives it back" {
-  tab = open_tab("/")
+  tab = open_quiet_tab()
   play(tab, "ganpat ↗, chotu ←→←→←→←")
   expect news(tab) == "Lata is out of stamina. Your next move has to lighten that load."
   play(tab, "chotu →")
@@ -42,7 +42,7 @@ test "someone who runs out of stamina has to be relieved, and Undo gives it back
 }
 
 test "Restart asks first only when there's much to lose" {
-  tab = open_tab("/")
+  tab = open_quiet_tab()
   play(tab, "chotu ←→←→")
   tab.click("Restart")
   expect moves(tab) == "0"

@@ -1,5 +1,5 @@
 import test_tabs { BrowserTab, css, open_tab, wait }
-import ./playing { choose_level, play }
+import ./playing { choose_level, open_quiet_tab, play }
 
 with test_tabs
 
@@ -12,7 +12,7 @@ fn cheers_after(tab: BrowserTab, route: Str) -> List<Text> {
 }
 
 test "the crowd cheers each tier as it's completed, and no other step" {
-  tab = open_tab("/")
+  tab = open_quiet_tab()
   choose_level(tab, "Uncle Omkar")
   expect cheers_after(tab, "chotu ↗→→, omkar ↗, lata ←") == []
   expect cheers_after(tab, "omkar ↘") == ["The base is set! Chala!"]
@@ -24,7 +24,7 @@ test "the crowd cheers each tier as it's completed, and no other step" {
 }
 
 test "Undo stops the cheer" {
-  tab = open_tab("/")
+  tab = open_quiet_tab()
   expect cheers_after(tab, "chotu ↗→") == ["Govinda ala re!"]
   tab.click("Undo")
   expect tab.count(css(".cheer, .cheering")) == 0
@@ -35,4 +35,11 @@ test "the sound stays off after a reload" {
   tab.click("Turn sound off")
   tab.reload()
   expect tab.is_visible("Turn sound on")
+}
+
+test "a game can be played with the sound on" {
+  set_time_limit(120s)
+  tab = open_tab("/")
+  play(tab, "ganpat ↖, chotu ↗→→↘")
+  expect tab.is_visible("All down in 4 moves!")
 }

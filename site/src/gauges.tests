@@ -1,10 +1,10 @@
-import test_tabs { css, open_tab }
-import ./playing { play }
+import test_tabs { css }
+import ./playing { open_quiet_tab, play }
 
 with test_tabs
 
 test "the loads follow Chotu across the shoulders, and the ground always has 184 kg" {
-  tab = open_tab("/")
+  tab = open_quiet_tab()
   expect tab.texts(css(".load")) == ["0/12", "0/112", "0/100"]
   expect tab.texts(css(".ground-load")) == ["24 kg", "84 kg", "76 kg"]
   play(tab, "chotu ↗")
@@ -18,7 +18,7 @@ test "the loads follow Chotu across the shoulders, and the ground always has 184
 }
 
 test "Lata strains under Ganpat, and loses a dot of stamina with each move" {
-  tab = open_tab("/")
+  tab = open_quiet_tab()
   expect tab.count(css(".stamina")) == 17
   play(tab, "ganpat ↗, chotu ←")
   expect tab.texts(css(".gauge.straining")) == ["84/100"]

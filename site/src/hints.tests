@@ -1,10 +1,10 @@
-import test_tabs { css, open_tab, wait }
-import ./playing { choose_level, moves, news, play }
+import test_tabs { css, wait }
+import ./playing { choose_level, moves, news, open_quiet_tab, play }
 
 with test_tabs
 
 test "a hint points at a step, and a second press makes it" {
-  tab = open_tab("/")
+  tab = open_quiet_tab()
   tab.click("Hint")
   expect news(tab) == "Move Chotu up and right. The coach can finish in 4 moves."
   expect tab.name_of(css(".arrow.suggested")) == "Step up and right" and moves(tab) == "0"
@@ -13,7 +13,7 @@ test "a hint points at a step, and a second press makes it" {
 }
 
 test "hints lead home from off the level's route, in as many moves as the coach said" {
-  tab = open_tab("/")
+  tab = open_quiet_tab()
   play(tab, "chotu ←")
   for left in ["5 moves", "4 moves", "3 moves", "2 moves", "1 move"] {
     tab.click("Hint")
@@ -26,7 +26,7 @@ test "hints lead home from off the level's route, in as many moves as the coach 
 }
 
 test "a hint that's overtaken by a move never shows" {
-  tab = open_tab("/")
+  tab = open_quiet_tab()
   play(tab, "chotu ←")
   tab.click("Hint")
   expect news(tab) == "The coach is thinking…"
@@ -36,7 +36,7 @@ test "a hint that's overtaken by a move never shows" {
 }
 
 test "at a dead end, both the page and the coach say to undo" {
-  tab = open_tab("/")
+  tab = open_quiet_tab()
   choose_level(tab, "The Cow Won't Move")
   play(tab, "yusuf ↖, ganpat ←→←→, yusuf ←")
   expect news(tab) == "Nobody can move safely from here. Undo a few moves."

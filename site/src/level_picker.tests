@@ -1,10 +1,10 @@
-import test_tabs { css, open_blank_tab, open_tab, role }
-import ./playing { highlighted, moves, choose_level, play }
+import test_tabs { css, open_blank_tab, role }
+import ./playing { highlighted, moves, choose_level, open_quiet_tab, play }
 
 with test_tabs
 
 test "finishing in par earns three stars, and leads on to the next pot" {
-  tab = open_tab("/")
+  tab = open_quiet_tab()
   play(tab, "chotu ↗→→")
   expect not tab.is_visible(css(".victory"))
   play(tab, "chotu ↘")
@@ -17,7 +17,7 @@ test "finishing in par earns three stars, and leads on to the next pot" {
 }
 
 test "a worse game doesn't replace the best one" {
-  tab = open_tab("/")
+  tab = open_quiet_tab()
   play(tab, "chotu ←→↗→→↘")
   expect tab.texts(css(".victory p")) == ["Do it in 4 for three stars."]
   tab.click("Play again")
@@ -32,7 +32,7 @@ test "a worse game doesn't replace the best one" {
 }
 
 test "a climb outlasts a reload and a visit to another pot, and can still be undone" {
-  tab = open_tab("/")
+  tab = open_quiet_tab()
   play(tab, "chotu ↗→")
   choose_level(tab, "The Cow Won't Move")
   tab.reload()
@@ -44,7 +44,7 @@ test "a climb outlasts a reload and a visit to another pot, and can still be und
 }
 
 test "two tabs play the same game, and a refusal doesn't outlast the other's move" {
-  (first, second) = (open_tab("/"), open_tab("/"))
+  (first, second) = (open_quiet_tab(), open_quiet_tab())
   play(first, "ganpat ↖")
   expect highlighted(first) == ["Chotu"]
   play(second, "chotu ↗")
@@ -54,7 +54,7 @@ test "two tabs play the same game, and a refusal doesn't outlast the other's mov
 }
 
 test "Restart applies to the pot that it asked about, even if another tab has moved on" {
-  (first, second) = (open_tab("/"), open_tab("/"))
+  (first, second) = (open_quiet_tab(), open_quiet_tab())
   play(first, "chotu ←→←→←")
   first.click("Restart")
   choose_level(second, "Wrong Way Round")
@@ -64,7 +64,7 @@ test "Restart applies to the pot that it asked about, even if another tab has mo
 }
 
 test "a saved game is cut short at a step that the rules refuse" {
-  tab = open_tab("/")
+  tab = open_quiet_tab()
   play(tab, "chotu ↗→→")
   text = tab.stored(:local, "progress") else panic("nothing was saved")
   tab.store(:local, "progress", text.replace(`"right"`, `"up_left"`))

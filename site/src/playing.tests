@@ -1,5 +1,5 @@
 // Helpers for the page tests.
-import test_tabs { BrowserTab, css, role }
+import test_tabs { BrowserTab, css, open_tab, role }
 import ./levels { read_route }
 
 pub fn pick(tab: BrowserTab, name: Str) { tab.click(role(:button, name)) }
@@ -21,4 +21,11 @@ pub fn moves(tab: BrowserTab) -> Text { tab.texts(css(".moves")).join("") }
 pub fn choose_level(tab: BrowserTab, title: Str) {
   tab.click(css(".current button"))
   tab.click(css(".choice", showing: title))
+}
+
+// With the sound off, a test can run in the simulated browser, which is much quicker.
+pub fn open_quiet_tab() -> BrowserTab {
+  tab = open_tab("/")
+  if tab.is_visible("Turn sound off") { tab.click("Turn sound off") }
+  tab
 }

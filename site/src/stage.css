@@ -1,13 +1,8 @@
-/* The street spills out of the SVG, to fill the box that it's in. */
-.stage {
-  display: block;
-  width: 100%;
-  height: 100%;
-  margin: auto;
-  overflow: visible;
-  user-select: none;
-  touch-action: manipulation;
-}
+.stage { position: relative; height: 100%; margin: auto; user-select: none; touch-action: manipulation }
+
+/* The street spills out of its SVG, to fill the box that the stage is in. */
+svg { display: block; width: 100%; height: 100%; max-height: inherit; overflow: visible; will-change: transform }
+.backdrop { position: absolute; pointer-events: none }
 
 .morning { --sky-top: #7cc4ee; --sky-bottom: #ffeccb; --haze: #cdc9dc; --dusk: 0% }
 .noon { --sky-top: #4aa8e8; --sky-bottom: #dcf3f7; --haze: #b9d6e4; --dusk: 0% }

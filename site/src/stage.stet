@@ -1,7 +1,7 @@
 // The picture in which the game is played.
 import ./crowd { FrontRow }
 import ./figure { Figure }
-import ./game { Step }
+import ./game { Game, Step }
 import ./gauges { Gauge, GroundLoads }
 import ./hints
 import ./lane { Direction, Lane, Spot }
@@ -12,35 +12,51 @@ import ./session
 import ./street { Cow, Street }
 import ./words
 
+// The street is an SVG of its own, so that it isn't painted again whenever a climber moves.
 pub view Stage() {
   live lane = session.level.lane()
 
-  <svg
+  <div
     class="stage {session.level.sky.name}"
-    style.max-width="{2.7 * F64(half_length(@lane))}px"
     class.cheering={session.cheer is not none or session.game.is_finished()}
-    viewBox={view_box(@lane)}
-    preserveAspectRatio="xMidYMax meet"
-    role="group"
-    aria-label="The street"
+    style.max-width="{2.7 * F64(half_length(@lane))}px"
   >
-    <Highlights/>
-    <Street lane={@lane}/>
-    <PyramidOutline lane={@lane}/>
-    if @lane.cow is some(column) {
-      <g transform="translate({x_of(@lane, Spot { tier: 0, column })} 0)"><Cow/></g>
+    <svg
+      class="backdrop"
+      viewBox={view_box(@lane)}
+      preserveAspectRatio="xMidYMax"
+      aria-hidden="true"
+    >
+      <Street lane={@lane}/>
+      <PyramidOutline lane={@lane}/>
+      <FrontRow/>
+    </svg>
+    <svg
+      class="play"
+      viewBox={view_box(@lane)}
+      preserveAspectRatio="xMidYMax"
+      role="group"
+      aria-label="The pyramid"
+    >
+      <Foreground game={session.game}/>
+    </svg>
+  </div>
+}
+
+view Foreground(game: Game) {
+  <Highlights/>
+  if game.lane.cow is some(column) {
+    <g transform="translate({x_of(game.lane, Spot { tier: 0, column })} 0)"><Cow/></g>
+  }
+  <GroundLoads game={game}/>
+  for index, climber in game.team { <Teammate game={game} index={index}/> }
+  <HangingPot game={game}/>
+  if session.selected is some(person) {
+    for direction in game.directions_for(person) {
+      <Arrow game={game} step={Step { person, direction }}/>
     }
-    <FrontRow/>
-    <GroundLoads game={session.game}/>
-    for index, climber in session.game.team { <Teammate index={index}/> }
-    <HangingPot game={session.game}/>
-    if session.selected is some(person) {
-      for direction in session.game.directions_for(person) {
-        <Arrow step={Step { person, direction }}/>
-      }
-    }
-    for harm in session.harms { <Outcry harm={harm}/> }
-  </svg>
+  }
+  for harm in session.harms { <Outcry game={game} harm={harm}/> }
 }
 
 // The outlines that stage.css puts around a figure.
@@ -69,8 +85,8 @@ view PyramidOutline(lane: Lane) {
   <path class="outline" d="M{x - half} 0 v-100 L{x} {rope_y(lane) + 50} L{x + half} -70 V0"/>
 }
 
-view Teammate(index: Int) {
-  climber = session.game.team.get(index) else return
+view Teammate(game: Game, index: Int) {
+  climber = game.team.get(index) else return
   person = climber.person
   height = shoulder_height(person)
   is_harmed = session.harms.any(harm => harm.person == person)
@@ -82,14 +98,14 @@ view Teammate(index: Int) {
     tabindex="0"
     aria-label={person.title}
     aria-pressed={session.selected == person}
-    style.translate="{x_of(session.game.lane, climber.spot)}px {y_of(session.game, climber.spot)}px"
+    style.translate="{x_of(game.lane, climber.spot)}px {y_of(game, climber.spot)}px"
     on.click={session.select(person)}
     on.keydown={if is_press(event) { session.select(person) }}
   >
     <rect class="reach" x="-40" y={-height} width="80" height={height - 24}/>
-    <g class="figure"><Figure game={session.game} index={index} is_harmed={is_harmed}/></g>
+    <g class="figure"><Figure game={game} index={index} is_harmed={is_harmed}/></g>
     <g transform="translate(0 {hip_y(person) - 16})">
-      <Gauge climber={climber} load={session.game.loads[index]}/>
+      <Gauge climber={climber} load={game.loads[index]}/>
     </g>
   </g>
 }
@@ -111,18 +127,18 @@ table degrees_of(direction: Direction) -> Int {
 }
 
 // An arrow for a step that would be refused can still be pressed, to find out why.
-view Arrow(step: Step) {
-  mover = session.game.index_of(step.person) else return
-  target = session.game.team[mover].spot.toward(step.direction)
+view Arrow(game: Game, step: Step) {
+  mover = game.index_of(step.person) else return
+  target = game.team[mover].spot.toward(step.direction)
 
   <g
     class="arrow"
     class.suggested={hints.suggested_step == step}
-    class.unsafe={session.game.refusal_of(step) is not none}
+    class.unsafe={game.refusal_of(step) is not none}
     role="button"
     tabindex="0"
     aria-label="Step {step.direction.words}"
-    transform="translate({x_of(session.game.lane, target)} {y_of(session.game, target) - 62})"
+    transform="translate({x_of(game.lane, target)} {y_of(game, target) - 62})"
     on.click={session.move(step.direction)}
     on.keydown={if is_press(event) { session.move(step.direction) }}
   >
@@ -132,13 +148,13 @@ view Arrow(step: Step) {
   </g>
 }
 
-view Outcry(harm: Harm) {
-  index = session.game.index_of(harm.person) else return
-  (lane, spot) = (session.game.lane, session.game.team[index].spot)
+view Outcry(game: Game, harm: Harm) {
+  index = game.index_of(harm.person) else return
+  (lane, spot) = (game.lane, game.team[index].spot)
 
   <g
     class="outcry"
-    transform="translate({x_of(lane, spot)} {y_of(session.game, spot) - shoulder_height(harm.person) - 32})"
+    transform="translate({x_of(lane, spot)} {y_of(game, spot) - shoulder_height(harm.person) - 32})"
   >
     <path d="M0 0 l-6 -7 h-24 a11 11 0 0 1 0 -22 h60 a11 11 0 0 1 0 22 h-24 z"/>
     <text y="-14">{words.outcry(harm)}</text>

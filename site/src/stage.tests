@@ -1,21 +1,21 @@
-import test_tabs { css, open_tab, role }
-import ./playing { highlighted, news, pick, play }
+import test_tabs { css, role }
+import ./playing { highlighted, news, open_quiet_tab, pick, play }
 
 with test_tabs
 
 test "each teammate wears their name and their weight" {
-  tab = open_tab("/")
+  tab = open_quiet_tab()
   expect tab.texts(css(".climber .name")) == ["Chotu", "Ganpat", "Lata"]
   expect tab.texts(css(".climber .weight")) == ["24", "84", "76"]
 }
 
 test "the pot hangs between Ganpat and Lata" {
-  tab = open_tab("/")
+  tab = open_quiet_tab()
   expect tab.attribute(role(:img, "The pot of curd"), "style") == "translate: 42px -289px;"
 }
 
 test "a climber is offered just the free footholds that have something under them" {
-  tab = open_tab("/")
+  tab = open_quiet_tab()
   expect tab.count(css(".arrow")) == 0
   pick(tab, "Chotu")
   expect news(tab) == "Pick an arrow to move Chotu."
@@ -26,7 +26,7 @@ test "a climber is offered just the free footholds that have something under the
 }
 
 test "a refused step highlights whoever would fall, until the next pick" {
-  tab = open_tab("/")
+  tab = open_quiet_tab()
   play(tab, "chotu ↗, ganpat ↗")
   expect highlighted(tab) == ["Chotu"]
   expect news(tab) == "Chotu would have nobody to stand on."
@@ -37,7 +37,7 @@ test "a refused step highlights whoever would fall, until the next pick" {
 }
 
 test "breaking the pot isn't the end" {
-  tab = open_tab("/")
+  tab = open_quiet_tab()
   play(tab, "chotu ↗→")
   expect tab.is_visible(role(:img, "The pot, broken"))
   expect news(tab) == "The pot is broken! Now bring everyone down: 1 to go."

@@ -5,7 +5,7 @@ import ./layout { half_length, rope_y, top_y, wall_x }
 import ./scatter { festive_color, scatter }
 
 // The backdrop is drawn this far in every direction, which is past the edge of any window.
-const reach = 3000
+const reach = 2000
 const storey_height = 118
 
 pub view Street(lane: Lane) {
