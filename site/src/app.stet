@@ -4,18 +4,21 @@ import widgets/dialog
 import widgets/tooltips
 import ./controls { Controls }
 import ./drums
+import ./help { HelpButton, Legend }
+import ./keys
 import ./level_picker { LevelPicker }
-import ./session
-import ./victory { Victory }
 import ./roster { Roster }
 import ./scoreboard { Brief, Scoreboard }
+import ./session
 import ./stage { Stage }
+import ./victory { Victory }
 
 view Page() {
-  <div class="page dark">
+  <div class="page dark" on.keydown={keys.press(event)}>
     <header>
       <h1>"Reaching the Curd Pot"</h1>
       <SoundButton/>
+      <HelpButton/>
     </header>
     <div class="intro"><LevelPicker/><Brief/></div>
     <main>
@@ -31,6 +34,7 @@ view Page() {
     <aside>
       <Scoreboard/>
       <Roster/>
+      <Legend/>
     </aside>
     <dialog.ConfirmDialog/>
     <tooltips.Tooltips/>

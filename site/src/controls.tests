@@ -36,9 +36,9 @@ test "someone who runs out of stamina has to be relieved, and Undo gives it back
   expect news(tab) == "Lata is out of stamina. Your next move has to lighten that load."
   play(tab, "chotu →")
   expect news(tab) == "Lata is out of stamina, and can bear only 75 kg now, not 84."
-  expect highlighted(tab) == ["Lata"] and tab.count(css(".spent")) == 8
+  expect highlighted(tab) == ["Lata"] and tab.count(css(".climber .spent")) == 8
   tab.click("Undo")
-  expect highlighted(tab) == [] and tab.count(css(".spent")) == 7
+  expect highlighted(tab) == [] and tab.count(css(".climber .spent")) == 7
 }
 
 test "Restart asks first only when there's much to lose" {

@@ -40,7 +40,7 @@ test "a climb outlasts a reload and a visit to another pot, and can still be und
   choose_level(tab, "First Steps")
   expect moves(tab) == "2"
   tab.click("Undo")
-  expect tab.texts(css(".load")) == ["0/12", "24/112", "0/100"]
+  expect tab.texts(css(".climber .load")) == ["0/12", "24/112", "0/100"]
 }
 
 test "two tabs play the same game, and a refusal doesn't outlast the other's move" {
@@ -78,6 +78,7 @@ test "the game can be played if what's saved is nonsense, or if nothing can be s
   tab = open_blank_tab()
   tab.store(:local, "progress", "nonsense")
   tab.visit("/")
+  tab.click("Turn sound off")
   tab.set_storage_full(each(false, true))
   play(tab, "chotu ↗→")
   expect moves(tab) == "2"
