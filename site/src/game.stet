@@ -198,3 +198,10 @@ pub fn Game.is_stuck(self) -> Bool {
       )
     )
 }
+
+// What a step would add to each load, which is nothing if it would be refused.
+pub fn Game.load_changes(self, step: Step) -> List<Int> {
+  var trial = copy self
+  _ = trial.step(step)
+  List.filled_by(@loads.size, i => trial.loads[i] - @loads[i])
+}

@@ -11,7 +11,7 @@ svg { display: block; width: 100%; height: 100%; max-height: inherit; overflow: 
 
 .outline { fill: #ffffff2b; stroke: #ffffffb0; stroke-width: 2; stroke-dasharray: 2 7; stroke-linecap: round }
 
-.climber, .arrow { cursor: pointer; outline: none; -webkit-tap-highlight-color: transparent }
+.climber { cursor: pointer; outline: none; -webkit-tap-highlight-color: transparent }
 .climber { transition: translate 0.3s ease-out }
 
 .reach { fill: transparent }
@@ -20,20 +20,9 @@ svg { display: block; width: 100%; height: 100%; max-height: inherit; overflow: 
 .climber.harmed .figure { filter: url(#harmed); animation: shake 0.12s 4 }
 :focus-visible > .reach { stroke: #241540; stroke-width: 2.5; rx: 10px }
 
-.disc { fill: #ffd23f; stroke: white; stroke-width: 3; filter: drop-shadow(0 2px 2px #0006); transition: scale 0.12s }
-.arrow path { fill: none; stroke: #3b1d12; stroke-width: 3.5; stroke-linecap: round; stroke-linejoin: round }
-.arrow:hover .disc { scale: 1.15 }
-.suggested .disc { fill: #7fdca0; animation: beckon 0.5s ease-in-out infinite alternate }
-.unsafe .disc { fill: #fff0f0; stroke: #d61f2c; stroke-width: 2; stroke-dasharray: 5 4; filter: none }
-.unsafe path { stroke: #d61f2c }
-
 .outcry { pointer-events: none }
 .outcry path { fill: #c51624; stroke: white; stroke-width: 1.5 }
 .outcry text { fill: white; font-size: 12px; font-weight: 700; text-anchor: middle }
-
-@keyframes beckon {
-  to { scale: 1.25 }
-}
 
 @keyframes shake {
   25% { rotate: -3deg }

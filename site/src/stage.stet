@@ -1,10 +1,10 @@
 // The picture in which the game is played.
+import ./arrows { Arrows, grab, is_press }
 import ./crowd { FrontRow }
 import ./figure { Figure }
-import ./game { Game, Step }
+import ./game { Game }
 import ./gauges { Gauge, GroundLoads }
-import ./hints
-import ./lane { Direction, Lane, Spot }
+import ./lane { Lane, Spot }
 import ./layout { half_column, half_length, hip_y, rope_y, shoulder_height, view_box, x_of, y_of }
 import ./pot { HangingPot }
 import ./safety { Harm }
@@ -51,11 +51,7 @@ view Foreground(game: Game) {
   <GroundLoads game={game}/>
   for index, climber in game.team { <Teammate game={game} index={index}/> }
   <HangingPot game={game}/>
-  if session.selected is some(person) {
-    for direction in game.directions_for(person) {
-      <Arrow game={game} step={Step { person, direction }}/>
-    }
-  }
+  if session.selected is some(person) { <Arrows game={game} person={person} key={person}/> }
   for harm in session.harms { <Outcry game={game} harm={harm}/> }
 }
 
@@ -99,6 +95,7 @@ view Teammate(game: Game, index: Int) {
     aria-label={person.title}
     aria-pressed={session.selected == person}
     style.translate="{x_of(game.lane, climber.spot)}px {y_of(game, climber.spot)}px"
+    on.pointerdown={grab(person, event)}
     on.click={session.select(person)}
     on.keydown={if is_press(event) { session.select(person) }}
   >
@@ -107,44 +104,6 @@ view Teammate(game: Game, index: Int) {
     <g transform="translate(0 {hip_y(person) - 16})">
       <Gauge climber={climber} load={game.loads[index]}/>
     </g>
-  </g>
-}
-
-// A button in an SVG has to listen for its own keys.
-fn is_press(event: KeyEvent) -> Bool {
-  if event.key is not "Enter" | " " { return false }
-  event.prevent_default()
-  true
-}
-
-table degrees_of(direction: Direction) -> Int {
-  :right      => 0
-  :down_right => 55
-  :down_left  => 125
-  :left       => 180
-  :up_left    => 235
-  :up_right   => 305
-}
-
-// An arrow for a step that would be refused can still be pressed, to find out why.
-view Arrow(game: Game, step: Step) {
-  mover = game.index_of(step.person) else return
-  target = game.team[mover].spot.toward(step.direction)
-
-  <g
-    class="arrow"
-    class.suggested={hints.suggested_step == step}
-    class.unsafe={game.refusal_of(step) is not none}
-    role="button"
-    tabindex="0"
-    aria-label="Step {step.direction.words}"
-    transform="translate({x_of(game.lane, target)} {y_of(game, target) - 62})"
-    on.click={session.move(step.direction)}
-    on.keydown={if is_press(event) { session.move(step.direction) }}
-  >
-    <circle class="reach" r="36"/>
-    <circle class="disc" r="19"/>
-    <path d="M-8 0 H8 M1 -7 L8 0 L1 7" transform="rotate({degrees_of(step.direction)})"/>
   </g>
 }
 

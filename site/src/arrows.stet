@@ -1,0 +1,102 @@
+// The arrows around the climber who's picked, and the preview of what each step would do.
+import ./game { Game, Step }
+import ./hints
+import ./lane { Direction }
+import ./layout { hip_y, x_of, y_of }
+import ./people { Person }
+import ./session
+
+// An arrow may appear right under the mouse, so a press has to travel this many pixels to be a
+// drag.
+const shortest_drag = 14.0
+
+// Where in the window the mouse was last pressed on a climber.
+var grabbed_at: (F64, F64)? = none
+
+pub fn grab(person: Person, event: PointerEvent) {
+  if event.touch or event.button != 0 { return }
+  session.select(person)
+  @grabbed_at = (event.client_x, event.client_y)
+}
+
+fn ends_drag(event: PointerEvent) -> Bool {
+  (x, y) = @grabbed_at else return false
+  (event.client_x - x).abs() + (event.client_y - y).abs() >= shortest_drag
+}
+
+// A mouseup comes after the pointerup that an arrow hears.
+task let_go {
+  loop {
+    await Window.wait_for(["mouseup", "pointercancel", "blur"])
+    @grabbed_at = none
+  }
+}
+
+// A button in an SVG has to listen for its own keys.
+pub fn is_press(event: KeyEvent) -> Bool {
+  if event.key is not "Enter" | " " { return false }
+  event.prevent_default()
+  true
+}
+
+table degrees_of(direction: Direction) -> Int {
+  :right      => 0
+  :down_right => 55
+  :down_left  => 125
+  :left       => 180
+  :up_left    => 235
+  :up_right   => 305
+}
+
+pub view Arrows(game: Game, person: Person) {
+  for direction in game.directions_for(person) {
+    <Arrow game={game} step={Step { person, direction }}/>
+  }
+}
+
+// An arrow for a step that would be refused can still be pressed, to find out why.
+view Arrow(game: Game, step: Step) {
+  // The arrow moves when the game does, so a preview is only good for the move that it began on.
+  var pointed_at_move: Int? = none
+
+  mover = game.index_of(step.person) else return
+  target = game.team[mover].spot.toward(step.direction)
+
+  <g
+    class="arrow"
+    class.suggested={hints.suggested_step == step}
+    class.unsafe={game.refusal_of(step) is not none}
+    role="button"
+    tabindex="0"
+    aria-label="Step {step.direction.words}"
+    transform="translate({x_of(game.lane, target)} {y_of(game, target) - 62})"
+    on.click={session.move(step.direction)}
+    on.keydown={if is_press(event) { session.move(step.direction) }}
+    on.pointerup={if ends_drag(event) { session.move(step.direction) }}
+    on.pointerenter={@pointed_at_move = session.moves}
+    on.pointerleave={@pointed_at_move = none}
+  >
+    <circle class="reach" r="36"/>
+    <circle class="disc" r="19"/>
+    <path d="M-8 0 H8 M1 -7 L8 0 L1 7" transform="rotate({degrees_of(step.direction)})"/>
+  </g>
+  if @pointed_at_move == session.moves { <Preview game={game} step={step}/> }
+}
+
+// Shows how each load would change.
+view Preview(game: Game, step: Step) {
+  for i, change in game.load_changes(step) key i {
+    if change == 0 { continue }
+    climber = game.team[i]
+    <g
+      class="change"
+      class.heavier={change > 0}
+      transform="translate({x_of(game.lane, climber.spot)} {y_of(game, climber.spot) + hip_y(climber.person) + 8})"
+    >
+      <rect x="-19" width="38" height="18" rx="9"/>
+      <text y="13.5">
+        if change > 0 { "+{change}" } else { "−{-change}" }
+      </text>
+    </g>
+  }
+}

@@ -1,0 +1,55 @@
+import test_tabs { BrowserTab, css, role }
+import ./playing { moves, open_quiet_tab, play }
+
+with test_tabs
+
+fn point(tab: BrowserTab, x: F64, y: F64) { tab.point_at(css("svg.play"), x, y) }
+
+test "pointing at an arrow shows how the loads would shift" {
+  tab = open_quiet_tab()
+  play(tab, "chotu ↗")
+  expect tab.texts(css(".change")) == []
+  tab.hover("Step right")
+  expect tab.texts(css(".change")) == ["−12", "+12"]
+  tab.hover("Step down and left")
+  expect tab.texts(css(".change")) == ["−24"]
+  expect tab.attribute(css(".change"), "transform") == "translate(0 -46)"
+}
+
+test "dragging a climber to an arrow makes one move" {
+  tab = open_quiet_tab()
+  point(tab, -84.0, -70.0)
+  tab.pointer_down()
+  point(tab, -42.0, -183.0)
+  tab.pointer_up()
+  expect moves(tab) == "1"
+}
+
+test "a drag that's let go elsewhere makes no move, and the next click makes just one" {
+  tab = open_quiet_tab()
+  point(tab, -84.0, -70.0)
+  tab.pointer_down()
+  point(tab, 150.0, -250.0)
+  tab.pointer_up()
+  expect moves(tab) == "0"
+  tab.click("Step up and right")
+  expect moves(tab) == "1" and tab.count(css(".refused")) == 0
+}
+
+test "a click on a climber's head doesn't press the arrow that comes up there" {
+  tab = open_quiet_tab()
+  point(tab, -10.0, -140.0)
+  tab.pointer_down()
+  point(tab, -11.0, -141.0)
+  tab.pointer_up()
+  expect tab.texts(css("[aria-pressed=true] .name")) == ["Ganpat"]
+  expect tab.count(css(".refused")) == 0
+}
+
+test "on a phone, the page fits and a climber is moved by two taps" {
+  tab = open_quiet_tab()
+  tab.resize(360, 740)
+  tab.tap(role(:button, "Chotu"))
+  tab.tap("Step up and right")
+  expect moves(tab) == "1" and not tab.overflows_horizontally(css("html"))
+}
