@@ -1,6 +1,6 @@
 .page { display: grid; grid-template-columns: minmax(0, 1fr) }
 header { display: flex; align-items: center; gap: 0.15rem; padding: 0.6rem 0.6rem 0.4rem 1rem }
-h1 { flex: 1; margin: 0; color: var(--marigold); font-size: 1.15rem }
+h1 { flex: 1; margin: 0; color: var(--marigold); font-size: 1.2rem }
 .intro { padding: 0.25rem 1rem 0.75rem }
 main { display: grid; grid-template: minmax(0, 1fr) auto / minmax(0, 1fr) }
 .picture { position: relative; overflow: clip }

@@ -15,7 +15,7 @@
 .front-row :is(.arms, .face) { stroke: #33172f }
 
 :global(.cheering) .arms { scale: 1 1 }
-:global(.cheering) .onlooker { animation: jump 0.26s ease-out infinite alternate }
+:global(.cheering) .onlooker { animation: jump 0.26s ease-out 24 alternate }
 
 @keyframes jump {
   to { translate: 0 -7px }

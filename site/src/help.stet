@@ -22,7 +22,7 @@ pub view HelpButton() {
     <dialog.Dialog class="help" aria-label="The rules" on.close={@is_open = false}>
       <h2 tabindex="-1" autofocus>"How to play"</h2>
       <Rules/>
-      <shortcuts.Sheet commands={keys.commands}/>
+      <shortcuts.Sheet class="keys" commands={keys.commands}/>
       <footer><button class="primary" on.click={@is_open = false}>"Got it"</button></footer>
     </dialog.Dialog>
   }

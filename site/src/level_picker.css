@@ -3,6 +3,7 @@
 
 .choice {
   display: grid;
+  justify-content: start;
   align-content: space-between;
   gap: 0;
   padding: 0.5rem 0.75rem;

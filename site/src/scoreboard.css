@@ -1,4 +1,4 @@
-h2 { margin: 0 0 0.25rem; font-size: 1.5rem }
+h2 { margin: 0 0 0.25rem; font: 700 1.45rem var(--font-heading) }
 p { margin: 0 }
 
 .scoreboard {

@@ -62,7 +62,7 @@ fn react_to_step(before: Game) {
     shout(shouted)
     drums.cheer(@game.completed_tiers())
   } else if @game.is_finished() {
-    @cheer = none
+    settle()
     drums.cheer(@game.lane.tier_count())
   } else {
     drums.footstep()

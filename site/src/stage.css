@@ -1,8 +1,9 @@
 .stage { position: relative; height: 100%; margin: auto; user-select: none; touch-action: manipulation }
 
 /* The street spills out of its SVG, to fill the box that the stage is in. */
-svg { display: block; width: 100%; height: 100%; max-height: inherit; overflow: visible; will-change: transform }
+svg { display: block; width: 100%; height: 100%; max-height: inherit; overflow: visible }
 .backdrop { position: absolute; pointer-events: none }
+.play { position: relative; will-change: opacity }
 
 .morning { --sky-top: #7cc4ee; --sky-bottom: #ffeccb; --haze: #cdc9dc; --dusk: 0% }
 .noon { --sky-top: #4aa8e8; --sky-bottom: #dcf3f7; --haze: #b9d6e4; --dusk: 0% }

@@ -28,7 +28,7 @@ pub view Stage() {
       aria-hidden="true"
     >
       <Street lane={@lane}/>
-      <PyramidOutline lane={@lane}/>
+      if not session.game.is_pot_broken { <PyramidOutline lane={@lane}/> }
       <FrontRow/>
     </svg>
     <svg

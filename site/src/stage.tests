@@ -1,5 +1,5 @@
 import test_tabs { css, role }
-import ./playing { highlighted, news, open_quiet_tab, pick, play }
+import ./playing { choose_level, highlighted, news, open_quiet_tab, pick, play }
 
 with test_tabs
 
@@ -44,4 +44,14 @@ test "breaking the pot isn't the end" {
   play(tab, "chotu →↘")
   expect news(tab) == "The pot is broken, and everyone is safely down."
   expect tab.count(css(".arrow")) == 0
+}
+
+test "the page says why the pot hasn't broken, and when someone has nowhere to go" {
+  tab = open_quiet_tab()
+  play(tab, "lata →, chotu ↗→")
+  expect news(tab) == "Chotu needs a shoulder under the other foot to break the pot."
+  choose_level(tab, "Wrong Way Round")
+  play(tab, "tara ↖←")
+  pick(tab, "Bhima")
+  expect news(tab) == "Bhima is hemmed in. Pick someone else."
 }

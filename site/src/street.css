@@ -17,6 +17,7 @@
 .stripes { stroke: #d9483b; stroke-dasharray: 20 }
 .balusters { stroke: #6b3a2e; stroke-width: 32; stroke-dasharray: 4 9 }
 .rails { stroke: #6b3a2e; stroke-width: 6 }
+.sari { stroke: #ffe9a8; stroke-width: 3; stroke-dasharray: 3 2 }
 .legs { stroke: #3d3050; stroke-width: 10 }
 .flag { opacity: 0.6 }
 .twine { fill: none; stroke: #fff9; stroke-width: 1.5 }

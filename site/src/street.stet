@@ -67,7 +67,7 @@ view Chawl(seed: Int) {
   <path class="awning stripes" d="M-12 -96 h{reach}"/>
   for i in 0..9 {
     <g transform="translate({22 + i * 46} {-22 - scatter(seed + i, 12)})">
-      <path class="legs" d="M-7 0 v36 M7 0 v36"/>
+      <path class="legs" d="M-7 -10 v46 M7 -10 v46"/>
       <Onlooker seed={seed + i}/>
     </g>
   }
@@ -86,6 +86,7 @@ view Balcony(seed: Int) {
   <path class="balusters" d="M-14 -16 h{reach}"/>
   <path class="rails" d="M-18 -32 h{reach} M-18 0 h{reach} M-12 5 h{reach}"/>
   <rect
+    class="sari"
     x={50 + scatter(seed, 150)}
     y="-36"
     width="34"

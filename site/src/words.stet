@@ -48,6 +48,10 @@ pub fn advice(game: Game, selected: Person?) -> Text {
     return "The pot is broken! Now bring everyone down: {game.count_aloft()} to go."
   }
 
+  if game.team.first_where(climber => climber.spot == game.lane.pot) is some(top) {
+    return "{top.person.title} needs a shoulder under the other foot to break the pot."
+  }
+
   person = selected else return "Pick a climber to move."
   if game.directions_for(person).is_empty() {
     return "{person.title} is hemmed in. Pick someone else."
