@@ -28,3 +28,19 @@ test "the coach recovers from a step the wrong way" {
   game = after(levels.all[0].start(), read_route("chotu ←"))
   expect find_route(game)?.size == 5
 }
+
+test "par can't be beaten on the levels with three tiers" {
+  set_time_limit(120s)
+  level = levels.all[each(3, 4, 5, 6, 8)]
+  var games: List<Game> = [level.start()], seen = Set<Game>()
+  for moves in 1..level.par() {
+    lines = games.flat_map(game => continuations(Line { game, route: [], cost: 0 }))
+    games.clear()
+    for line in lines {
+      expect not line.game.is_finished()
+      if moves + moves_left(line.game) < level.par() and seen.add(line.game) {
+        games.push(line.game)
+      }
+    }
+  }
+}

@@ -1,3 +1,4 @@
+import ./levels
 import ./safety { Trouble }
 
 // The pot hangs over the pyramid whose left corner is in column 1.
@@ -86,4 +87,62 @@ test "exactly three quarters of someone's strength doesn't tire them" {
   var game = start([:chotu, :nisha])
   go(edit game, :chotu, [:up_right])
   expect game.team[1].stamina == 4
+}
+
+// A plain version of the rules, which goes by where people are and shares no code with the game.
+fn rests_on(upper: Climber, lower: Climber) -> Bool {
+  upper.spot.tier == lower.spot.tier + 1 and 0 <= lower.spot.column - upper.spot.column <= 1
+}
+
+fn plain_load(team: [Climber], lower: Climber) -> Int {
+  var load = 0
+  for upper in team {
+    if not rests_on(upper, lower) { continue }
+    burden = upper.person.weight + plain_load(team, upper)
+    odd_kilogram = if lower.spot.column == upper.spot.column { burden % 2 } else { 0 }
+    is_shared = team.count(other => rests_on(upper, other)) == 2
+    load += if is_shared { burden / 2 + odd_kilogram } else { burden }
+  }
+
+  load
+}
+
+fn is_plainly_unsafe(team: [Climber], climber: Climber) -> Bool {
+  bearers_needed = if team.any(other => rests_on(other, climber)) { 2 } else { 1 }
+  if climber.spot.tier > 0 and team.count(other => rests_on(climber, other)) < bearers_needed {
+    return true
+  }
+
+  limit = F64(climber.person.strength) * (if climber.stamina == 0 { 0.75 } else { 1.0 })
+  F64(plain_load(team, climber)) > limit
+}
+
+// Tries every step from this position, and from those that it leads to.
+fn compare_with_plain_rules(game: Game, depth: Int) {
+  expect game.loads == game.team.map(climber => plain_load(game.team, climber))
+  if depth == 0 { return }
+  for mover in game.team {
+    for direction in Direction.all {
+      step = Step { person: mover.person, direction }
+      if game.obstacle(step) is not none { continue }
+      moved = game.team_after(step)
+      expected = moved.filter(climber => is_plainly_unsafe(moved, climber)).map(it => it.person)
+      var next = copy game
+      if next.step(step) is some(:unsafe(harms)) {
+        expect harms.map(harm => harm.person) == expected
+      } else {
+        expect expected == [] and game.directions_for(mover.person).has(direction)
+        compare_with_plain_rules(next, depth - 1)
+      }
+    }
+  }
+}
+
+test "loads and refusals match the plain rules, within three steps of each level's route" {
+  level = levels.all[each(0..levels.all.size)]
+  var game = level.start()
+  for step in level.route {
+    compare_with_plain_rules(game, 3)
+    go(edit game, step.person, [step.direction])
+  }
 }
