@@ -11,6 +11,7 @@
   --accent: light-dark(white, #4f2b4a);
   --muted: light-dark(white, #43233f);
   --muted-foreground: light-dark(#555, #cdb9c9);
+  --input: light-dark(#767676, #a98aa5);
   --radius: 10px;
   --font-heading: Rockwell, Georgia, "DejaVu Serif", serif;
 }
