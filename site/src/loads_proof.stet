@@ -38,9 +38,6 @@ pub proof fn hand_down_one(team: [Climber], before: [Int], after: [Int], i: Int)
   claim handed_down(team, after, team[i].spot.tier, i + 1)
 
   (everyone, tier) = (range_list(0, team.size), team[i].spot.tier)
-  prove every upper in 0..team.size {
-    if team[upper].spot.tier >= tier { after[upper] == before[upper] }
-  }
 
   prove every lower in 0..team.size {
     after[lower] == everyone.sum(upper => share_so_far(team, after, tier, i + 1, upper, lower))
