@@ -7,11 +7,10 @@
   --background: light-dark(white, #231224);
   --card: light-dark(white, #2e1830);
   --popover: light-dark(white, #2e1830);
-  --secondary: light-dark(white, #4f2b4a);
-  --accent: light-dark(white, #4f2b4a);
-  --muted: light-dark(white, #43233f);
+  --secondary: light-dark(white, #44233f);
+  --accent: light-dark(white, #44233f);
+  --muted: light-dark(white, #3a1e37);
   --muted-foreground: light-dark(#555, #cdb9c9);
-  --input: light-dark(#767676, #a98aa5);
   --radius: 10px;
   --font-heading: Rockwell, Georgia, "DejaVu Serif", serif;
 }
