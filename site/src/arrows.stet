@@ -8,7 +8,7 @@ import ./session
 
 // An arrow may appear right under the mouse, so a press has to travel this many pixels to be a
 // drag.
-const shortest_drag = 14.0
+const shortest_drag = 24.0
 
 // Where in the window the mouse was last pressed on a climber.
 var grabbed_at: (F64, F64)? = none

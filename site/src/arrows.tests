@@ -40,7 +40,7 @@ test "a click on a climber's head doesn't press the arrow that comes up there" {
   tab = open_quiet_tab()
   point(tab, -10.0, -140.0)
   tab.pointer_down()
-  point(tab, -11.0, -141.0)
+  point(tab, -17.0, -144.0)
   tab.pointer_up()
   expect tab.texts(css("[aria-pressed=true] .name")) == ["Ganpat"]
   expect tab.count(css(".refused")) == 0

@@ -1,5 +1,5 @@
 import test_tabs { css }
-import ./playing { open_quiet_tab, play }
+import ./playing { choose_level, open_quiet_tab, play }
 
 with test_tabs
 
@@ -25,4 +25,12 @@ test "Lata strains under Ganpat, and loses a dot of stamina with each move" {
   expect tab.attribute(css(".climber .straining .bar"), "width") == "38"
   expect tab.count(css(".climber .straining .spent")) == 2
     and tab.count(css(".climber .spent")) == 2
+}
+
+test "a load of exactly three quarters isn't shown as a strain" {
+  tab = open_quiet_tab()
+  choose_level(tab, "Wrong Way Round")
+  play(tab, "tara ↖, lata →, tara ↙, chotu ↖←")
+  expect tab.is_visible(css(".climber .load", text: "12/16"))
+  expect tab.count(css(".climber .straining")) == 0
 }

@@ -17,7 +17,9 @@ test "hints lead home from off the level's route, in as many moves as the coach 
   play(tab, "chotu ←")
   for left in ["5 moves", "4 moves", "3 moves", "2 moves", "1 move"] {
     tab.click("Hint")
-    wait(1s)
+
+    // The coach thinks only once, and then keeps to that plan.
+    if left == "5 moves" { wait(1s) }
     expect news(tab).ends_with("The coach can finish in {left}.")
     tab.click("Do it")
   }
@@ -43,4 +45,10 @@ test "at a dead end, both the page and the coach say to undo" {
   tab.click("Hint")
   wait(1s)
   expect news(tab).starts_with("The coach can't see a way to finish from here.")
+
+  // That answer mustn't turn up after the player has left the dead end.
+  tab.click("Hint")
+  tab.click("Undo")
+  wait(1s)
+  expect not news(tab).starts_with("The coach")
 }

@@ -1,5 +1,5 @@
 .roster { flex: none; font-size: 0.875rem }
-.roster :global(:is(th, td)) { height: auto; padding: 0.2rem 0.4rem }
+.roster :global(:is(th, td)) { height: auto; padding: 0.2rem 0.1rem }
 .roster :global(th button) { gap: 0; margin: 0; padding: 0; font-size: 0.75rem }
 .roster :global(tr:has([aria-pressed="true"])) { --row-background: #57401f }
 .roster :global(tr:has(.in-trouble)) { --row-background: #8f1420 }

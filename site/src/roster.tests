@@ -18,3 +18,9 @@ test "a sorted table picks the right climber, and highlights the right one" {
   tab.click("Step up and left")
   expect tab.texts(css(".in-trouble")) == ["Chotu"]
 }
+
+test "the table fits beside the picture, and on a phone" {
+  tab = open_quiet_tab()
+  tab.resize(each(1280, 360), 800)
+  expect not tab.overflows_horizontally(css(".roster"))
+}

@@ -55,3 +55,11 @@ test "the page says why the pot hasn't broken, and when someone has nowhere to g
   pick(tab, "Bhima")
   expect news(tab) == "Bhima is hemmed in. Pick someone else."
 }
+
+test "a step that would harm two people highlights both" {
+  tab = open_quiet_tab()
+  choose_level(tab, "Wrong Way Round")
+  play(tab, "bhima ↗, lata ↗")
+  expect highlighted(tab) == ["Bhima", "Tara"]
+  expect tab.texts(css(".outcry")) == ["I'll fall!", "Too heavy!"]
+}
