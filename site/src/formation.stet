@@ -14,7 +14,7 @@ fn who_is_at(team: [Climber], tier: Int, column: Int) -> Size? {
 }
 
 pub fn footing(team: [Climber], spot: Spot) -> Footing {
-  if spot.tier == 0 { return :ground }
+  if spot.tier <= 0 { return :ground }
   below = spot.tier - 1
   match (who_is_at(team, below, spot.column), who_is_at(team, below, spot.column + 1)) {
     (some(left), some(right)) => :two_shoulders(left, right)

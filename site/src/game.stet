@@ -2,7 +2,7 @@
 import json { Json }
 import ./formation { Climber, footing, is_supported, is_taken, team_weight }
 import ./lane { Direction, Lane, Spot }
-import ./loads { are_true_loads, ground_loads, shoulder_loads }
+import ./loads { are_true_ground_loads, are_true_loads, ground_loads, shoulder_loads }
 import ./people { Person }
 import ./safety { Harm, find_harms, is_safe, is_seated, names_the_unsafe }
 
@@ -63,7 +63,7 @@ pub fn Game.count_aloft(self) -> Int { @team.count(climber => climber.spot.tier 
 
 pub fn Game.loads_on_ground(self) -> List<Int> {
   claim result.sum() == team_weight(@team)
-  claim every i in 0..@team.size { @team[i].spot.tier == 0 or result[i] == 0 }
+  claim are_true_ground_loads(@team, @loads, result)
 
   ground_loads(@team, @loads)
 }

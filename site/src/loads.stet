@@ -22,10 +22,11 @@ pub spec fn are_true_loads(team: [Climber], loads: [Int]) -> Bool {
   }
 }
 
-// Returns what's on each climber's shoulders.
+// Returns what's on each climber's shoulders. That holds even if someone is left in the air, as
+// they may be by a step that's being weighed up.
 pub fn shoulder_loads(team: [Climber]) -> List<Int> {
   claim result.size == team.size
-  claim if is_supported(team) { are_true_loads(team, result) }
+  claim are_true_loads(team, result)
 
   var loads = List.filled(team.size, 0)
   top = team.map(climber => climber.spot.tier).max() else 0
@@ -54,10 +55,18 @@ pub fn shoulder_loads(team: [Climber]) -> List<Int> {
   loads
 }
 
-// Returns what each climber's feet put on the ground, which is nothing for those who are aloft.
+// Someone on the ground presses on it with their own weight and their load, and nobody else does.
+pub spec fn are_true_ground_loads(team: [Climber], loads: [Int], pressed: [Int]) -> Bool {
+  pressed.size == team.size and every i, climber in team {
+    pressed[i] == if climber.spot.tier == 0 { climber.person.weight + loads[i] } else { 0 }
+  }
+}
+
+// Returns what each climber's feet put on the ground.
 pub fn ground_loads(team: [Climber], loads: [Int]) -> List<Int> {
   proved require is_supported(team) and are_true_loads(team, loads)
   claim result.sum() == team_weight(team)
+  claim are_true_ground_loads(team, loads, result)
 
   pressed = List.filled_by(team.size, i => if team[i].spot.tier == 0 {
     team[i].person.weight + loads[i]

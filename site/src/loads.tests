@@ -29,3 +29,8 @@ test "weight is halved at each tier, and an odd kilogram goes to the left" {
   expect ground_loads(team, loads) == [113, 188, 183, 120, 0, 0, 0, 0, 0, 0]
   expect shoulder_loads(team.reversed()) == loads.reversed()
 }
+
+test "someone who's left in the air still has their load, and the others' loads are as usual" {
+  team = [at(:kavya, 1, 0), at(:chotu, 2, 0), at(:lata, 1, 3), at(:raju, 0, 3)]
+  expect shoulder_loads(team) == [24, 0, 0, 76]
+}
