@@ -27,10 +27,27 @@ pub type Game {
   claim every i in 0..@team.size {
     every j in 0..i { @team[j].spot != @team[i].spot }
   }
+  // Nobody is in the team twice, so a name in a step or in a refusal means just one climber.
+  claim every i in 0..@team.size {
+    every j in 0..i { @team[j].person != @team[i].person }
+  }
+  // Everyone stays in the lane, and off the cow.
+  claim every climber in @team { @lane.surrounds(climber.spot) }
+  claim every climber in @team { not @lane.has_cow_at(climber.spot) }
 
 // `lineup` says who starts in each column of the ground.
 pub fn Game.new(lane: Lane, lineup: [Person?]) -> Game {
-  claim not result.is_pot_broken
+  require every column, place in lineup {
+    place is none or (lane.has(Spot { tier: 0, column }) and not lineup[..column].has(place))
+  }
+
+  claim not result.is_pot_broken and result.lane == lane
+  claim result.team.map(climber => climber.person) == lineup.filter_map(place => place)
+  claim every climber in result.team {
+    climber.spot.tier == 0
+      and lineup.get(climber.spot.column) == some(some(climber.person))
+      and climber.stamina == climber.person.stamina
+  }
 
   var team = List<Climber>()
   for column, place in lineup {

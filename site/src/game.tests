@@ -49,6 +49,13 @@ test "a step needs an empty foothold in the lane" {
   expect refusal(game, :ganpat, :up_right) == harming(:ganpat, :unsupported)
 }
 
+test "nobody can step on the cow, from beside her or from above" {
+  var game = Game(Lane { width: 4, pot: Spot { tier: 1, column: 0 }, cow: 2 }, [:chotu, :ganpat])
+  expect refusal(game, :ganpat, :right) == :no_foothold
+  go(edit game, :chotu, [:up_right, :right])
+  expect refusal(game, :chotu, :down_right) == :no_foothold
+}
+
 test "a load may equal someone's strength, but not pass it" {
   game = start([:raju, :dev, :nisha])
   expect refusal(game, :raju, :up_right) == none

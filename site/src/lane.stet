@@ -29,6 +29,9 @@ pub spec fn are_neighbors(a: Spot, b: Spot) -> Bool {
 
 pub fn Spot.toward(self, direction: Direction) -> Spot {
   claim are_neighbors(self, result)
+  claim (result.tier > @tier) == (direction is :up_left | :up_right)
+  claim (result.tier < @tier) == (direction is :down_left | :down_right)
+  claim (result.across() < @across()) == (direction is :up_left | :left | :down_left)
 
   Spot { tier: @tier + direction.rise, column: @column + direction.shift }
 }
@@ -36,7 +39,16 @@ pub fn Spot.toward(self, direction: Direction) -> Spot {
 // `pot` is the foothold from which the pot is reached, and `cow` is a column of the ground.
 pub data Lane { width: Int, pot: Spot, cow: Int? = none }
 
+// Between the lane's two ends, and from the ground up to the pot's tier.
+pub spec fn Lane.surrounds(self, spot: Spot) -> Bool {
+  0 <= spot.tier <= @pot.tier and spot.tier <= spot.across() <= 2 * (@width - 1) - spot.tier
+}
+
+pub spec fn Lane.has_cow_at(self, spot: Spot) -> Bool { spot.tier == 0 and @cow == spot.column }
+
 pub fn Lane.has(self, spot: Spot) -> Bool {
+  claim result == (@surrounds(spot) and not @has_cow_at(spot))
+
   if spot.tier == 0 and @cow == spot.column { return false }
   0 <= spot.tier <= @pot.tier and 0 <= spot.column < @width - spot.tier
 }
