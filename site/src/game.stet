@@ -67,6 +67,11 @@ pub fn Game.new(lane: Lane, lineup: [Person?]) -> Game {
 }
 
 pub fn Game.index_of(self, person: Person) -> Size? {
+  claim match result {
+    some(i) => @team[i].person == person
+    none => every climber in @team { climber.person != person }
+  }
+
   @team.find_where(climber => climber.person == person)
 }
 
@@ -105,6 +110,26 @@ pub fn Game.team_after(self, step: Step) -> List<Climber> {
 
 // Why a step can't even be tried, whatever the loads would be.
 pub fn Game.obstacle(self, step: Step) -> Refusal? {
+  claim (result is none)
+    == (not @is_finished() and any mover in @team {
+      target = mover.spot.toward(step.direction)
+      mover.person == step.person and @lane.has(target) and not is_taken(@team, target)
+    })
+
+  // The reason that's given is true.
+  claim match result {
+    none => true
+    some(:finished) => @is_finished()
+    some(:not_in_team) => every climber in @team { climber.person != step.person }
+    some(:no_foothold) => any mover in @team {
+      mover.person == step.person and not @lane.has(mover.spot.toward(step.direction))
+    }
+    some(:taken) => any mover in @team {
+      mover.person == step.person and is_taken(@team, mover.spot.toward(step.direction))
+    }
+    some(:unsafe(_)) => false
+  }
+
   if @is_finished() { return :finished }
   mover = @index_of(step.person) else return :not_in_team
   target = @team[mover].spot.toward(step.direction)
@@ -143,6 +168,13 @@ pub fn Game.step(edit self, step: Step) -> Refusal? {
 
 // Breaking the pot takes both hands, so it can't be done while balancing on one shoulder.
 fn reaches_pot(lane: Lane, team: [Climber]) -> Bool {
+  claim result
+    == (lane.pot.tier > 0 and (any top in team { top.spot == lane.pot }) and any one in team {
+      any other in team {
+        one.spot != other.spot and lane.pot.is_over(one.spot) and lane.pot.is_over(other.spot)
+      }
+    })
+
   is_taken(team, lane.pot) and footing(team, lane.pot) is :two_shoulders(_, _)
 }
 

@@ -27,6 +27,11 @@ pub spec fn are_neighbors(a: Spot, b: Spot) -> Bool {
   (rise == 0 and run == 2) or (rise == 1 and run == 1)
 }
 
+// One tier up, and half a column to either side.
+pub spec fn Spot.is_over(self, lower: Spot) -> Bool {
+  @tier == lower.tier + 1 and (@across() - lower.across()).abs() == 1
+}
+
 pub fn Spot.toward(self, direction: Direction) -> Spot {
   claim are_neighbors(self, result)
   claim (result.tier > @tier) == (direction is :up_left | :up_right)
