@@ -4,7 +4,7 @@ import ./formation { Climber, footing, is_supported, is_taken, team_weight }
 import ./lane { Direction, Lane, Spot }
 import ./loads { are_true_ground_loads, are_true_loads, ground_loads, shoulder_loads }
 import ./people { Person }
-import ./safety { Harm, find_harms, is_safe, is_seated, names_the_unsafe }
+import ./safety { Harm, find_harms, gives_true_troubles, is_safe, is_seated, names_the_unsafe }
 
 pub data Step { person: Person, direction: Direction }
 pub Step is Json
@@ -138,6 +138,21 @@ pub fn Game.obstacle(self, step: Step) -> Refusal? {
   none
 }
 
+// An obstacle is given as the reason if there is one. Otherwise a step is refused only as unsafe,
+// with everyone who would be hurt, and what would happen to each under the loads after that step.
+pub spec fn Game.is_right_answer(self, step: Step, answer: Refusal?) -> Bool {
+  if @obstacle(step) is not none { return answer == @obstacle(step) }
+  moved = @team_after(step)
+  weighed = shoulder_loads(moved)
+  are_true_loads(moved, weighed) and match answer {
+    none => every i in 0..moved.size { is_safe(moved, weighed, i) }
+    some(:unsafe(harms)) => not harms.is_empty()
+      and names_the_unsafe(harms, moved, weighed)
+      and gives_true_troubles(harms, moved, weighed)
+    else => false
+  }
+}
+
 // Makes the step, or else returns why not. A refused step changes nothing.
 pub fn Game.step(edit self, step: Step) -> Refusal? {
   spec moved = (old self).team_after(step)
@@ -145,7 +160,7 @@ pub fn Game.step(edit self, step: Step) -> Refusal? {
   claim (result is none)
     == ((old self).obstacle(step) is none
       and every i in 0..moved.size { is_safe(moved, weighed, i) })
-  claim if result is some(:unsafe(named)) { names_the_unsafe(named, moved, weighed) }
+  claim (old self).is_right_answer(step, result)
   claim if result is not none { identical(self, old self) }
   claim if result is none { is_tired_by(@team, moved, @loads) }
   claim if result is none {
@@ -235,6 +250,8 @@ pub fn Game.directions_for(self, person: Person) -> List<Direction> {
 
 // What `step` would answer, without making the step.
 pub fn Game.refusal_of(self, step: Step) -> Refusal? {
+  claim @is_right_answer(step, result)
+
   var trial = copy self
   trial.step(step)
 }

@@ -61,5 +61,7 @@ test "a step that would harm two people highlights both" {
   choose_level(tab, "Wrong Way Round")
   play(tab, "bhima ↗, lata ↗")
   expect highlighted(tab) == ["Bhima", "Tara"]
+  expect news(tab)
+    == "Bhima would have nobody to stand on. Tara would carry 76 kg, and can bear only 16."
   expect tab.texts(css(".outcry")) == ["I'll fall!", "Too heavy!"]
 }

@@ -1,0 +1,22 @@
+test "a refusal says what would happen to each person, with their load and their limit" {
+  harms: List<Harm> = [
+    Harm { person: :kavya, trouble: :unsupported },
+    Harm { person: :meera, trouble: :unbalanced },
+    Harm { person: :raju, trouble: :overloaded(76) },
+    Harm { person: :dev, trouble: :exhausted(28) },
+  ]
+
+  expect harms.map(outcry) == ["I'll fall!", "I'll fall!", "Too heavy!", "Too tired!"]
+  expect explain(:unsafe(harms))
+    == "Kavya would have nobody to stand on. "
+      + "Meera would topple: nobody can carry while on one foot. "
+      + "Raju would carry 76 kg, and can bear only 28. "
+      + "Dev is out of stamina, and can bear only 27 kg now, not 28."
+}
+
+test explain {
+  :finished    => "This pot is done."
+  :not_in_team => "Pick a climber first."
+  :no_foothold => "There's no foothold that way."
+  :taken       => "Someone is already standing there."
+}
