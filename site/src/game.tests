@@ -114,14 +114,20 @@ fn plain_load(team: [Climber], lower: Climber) -> Int {
   load
 }
 
-fn is_plainly_unsafe(team: [Climber], climber: Climber) -> Bool {
-  bearers_needed = if team.any(other => rests_on(other, climber)) { 2 } else { 1 }
-  if climber.spot.tier > 0 and team.count(other => rests_on(climber, other)) < bearers_needed {
-    return true
+fn plain_harm(team: [Climber], climber: Climber) -> Harm? {
+  (person, load) = (climber.person, plain_load(team, climber))
+  bearers = team.count(other => rests_on(climber, other))
+  if climber.spot.tier > 0 and bearers == 0 { return Harm { person, trouble: :unsupported } }
+  if bearers == 1 and team.any(other => rests_on(other, climber)) {
+    return Harm { person, trouble: :unbalanced }
   }
 
-  limit = F64(climber.person.strength) * (if climber.stamina == 0 { 0.75 } else { 1.0 })
-  F64(plain_load(team, climber)) > limit
+  if load > person.strength { return Harm { person, trouble: :overloaded(load) } }
+  if climber.stamina == 0 and F64(load) > 0.75 * F64(person.strength) {
+    return Harm { person, trouble: :exhausted(load) }
+  }
+
+  none
 }
 
 // Tries every step from this position, and from those that it leads to.
@@ -133,12 +139,12 @@ fn compare_with_plain_rules(game: Game, depth: Int) {
       step = Step { person: mover.person, direction }
       if game.obstacle(step) is not none { continue }
       moved = game.team_after(step)
-      expected = moved.filter(climber => is_plainly_unsafe(moved, climber)).map(it => it.person)
+      harms = moved.filter_map(climber => plain_harm(moved, climber))
       var next = copy game
-      if next.step(step) is some(:unsafe(harms)) {
-        expect harms.map(harm => harm.person) == expected
+      if next.step(step) is some(refused) {
+        expect harms != [] and refused == :unsafe(harms)
       } else {
-        expect expected == [] and game.directions_for(mover.person).has(direction)
+        expect harms == [] and game.directions_for(mover.person).has(direction)
         compare_with_plain_rules(next, depth - 1)
       }
     }
