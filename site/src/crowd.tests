@@ -23,6 +23,30 @@ test "the crowd cheers each tier as it's completed, and no other step" {
   expect cheers_after(tab, "dev ←") == []
 }
 
+test "a third tier is cheered, and a step that completes two at once is cheered for the higher" {
+  set_time_limit(120s)
+  tab = open_quiet_tab()
+  choose_level(tab, "The Grand Handi")
+  expect cheers_after(tab, "raju ↖, nisha ←, raju ←←, sachin ↗→, chotu →↗↗→, kavya →→") == []
+  expect cheers_after(tab, "raju ←, arjun ↖←") == ["Two tiers! Shabash!"]
+
+  // Raju climbs out of the second tier into the third, and Kavya then fills his place.
+  expect cheers_after(tab, "nisha ←, chotu →, raju ↖, sachin →, kavya ↗") == []
+  expect cheers_after(tab, "kavya →") == ["Three tiers! Wah, wah!"]
+  expect tab.is_visible("Tiers: 3 of 4")
+  expect cheers_after(tab, "nisha ↖↖, chotu ↖") == []
+  expect cheers_after(tab, "nisha ←") == ["Govinda ala re!"]
+}
+
+test "a tier is cheered each time it's rebuilt, but not once the pot is broken" {
+  tab = open_quiet_tab()
+  expect cheers_after(tab, "lata →←") == ["The base is set! Chala!"]
+  expect cheers_after(tab, "lata →") == []
+  expect cheers_after(tab, "lata ←") == ["The base is set! Chala!"]
+  expect cheers_after(tab, "chotu ↗→") == ["Govinda ala re!"]
+  expect cheers_after(tab, "lata →←") == []
+}
+
 test "Undo stops the cheer" {
   tab = open_quiet_tab()
   expect cheers_after(tab, "chotu ↗→") == ["Govinda ala re!"]

@@ -228,8 +228,21 @@ pub proof fn nobody_floats(game: Game) {
   }
 }
 
+pub spec fn Game.is_tier_full(self, tier: Int) -> Bool {
+  every spot: Spot {
+    if spot.tier == tier and @lane.is_under_pot(spot) { is_taken(@team, spot) }
+  }
+}
+
+// The pyramid has this many tiers or more, and all of them are full.
+pub spec fn Game.has_tiers(self, count: Int) -> Bool {
+  count <= @lane.pot.tier + 1 and every tier in 0..count { @is_tier_full(tier) }
+}
+
 // How many tiers of the pyramid under the pot are full, from the ground up to the first gap.
 pub fn Game.completed_tiers(self) -> Int {
+  claim @has_tiers(result) and not @has_tiers(result + 1)
+
   for tier in 0..@lane.tier_count() {
     if not @lane.pyramid_tier(tier).all(spot => is_taken(@team, spot)) { return tier }
   }

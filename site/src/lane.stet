@@ -64,8 +64,15 @@ pub fn Lane.ground(self) -> List<Spot> {
 
 pub fn Lane.tier_count(self) -> Int { @pot.tier + 1 }
 
+// Each tier of the pyramid reaches half a column further to each side than the one above it.
+pub spec fn Lane.is_under_pot(self, spot: Spot) -> Bool {
+  (spot.across() - @pot.across()).abs() <= @pot.tier - spot.tier
+}
+
 // The footholds in one tier of the pyramid that has the pot at its peak.
 pub fn Lane.pyramid_tier(self, tier: Int) -> List<Spot> {
+  claim every spot: Spot { result.has(spot) == (spot.tier == tier and @is_under_pot(spot)) }
+
   List.filled_by(@tier_count() - tier, i => Spot { tier, column: @pot.column + i })
 }
 

@@ -1,6 +1,7 @@
 // The state of play, and what the player can do to it.
 import storage
 import widgets/dialog
+import ./cheers { cheer_for }
 import ./drums
 import ./game { Game, Refusal, Step }
 import ./lane { Direction }
@@ -58,8 +59,8 @@ pub fn move(direction: Direction) {
 }
 
 fn react_to_step(before: Game) {
-  if words.cheer_for(before, @game) is some(shouted) {
-    shout(shouted)
+  if cheer_for(before, @game) is some(earned) {
+    shout(words.chant(earned))
     drums.cheer(@game.completed_tiers())
   } else if @game.is_finished() {
     settle()

@@ -1,4 +1,5 @@
 // What the page says about a game.
+import ./cheers { Cheer }
 import ./game { Game, Refusal }
 import ./people { Person }
 import ./safety { Harm }
@@ -60,15 +61,12 @@ pub fn advice(game: Game, selected: Person?) -> Text {
   "Pick an arrow to move {person.title}."
 }
 
-// What the crowd shouts after a step, if anything. Once the pot is broken, tiers no longer count.
-pub fn cheer_for(before: Game, after: Game) -> Text? {
-  if before.is_pot_broken { return none }
-  if after.is_pot_broken { return "Govinda ala re!" }
-  tiers = after.completed_tiers()
-  if tiers <= before.completed_tiers() { return none }
-  match tiers {
-    1 => "The base is set! Chala!"
-    2 => "Two tiers! Shabash!"
-    else => "Three tiers! Wah, wah!"
+// What the crowd shouts. No pyramid has more than three tiers below the one who breaks the pot.
+pub fn chant(cheer: Cheer) -> Text {
+  match cheer {
+    :tiers(1) => "The base is set! Chala!"
+    :tiers(2) => "Two tiers! Shabash!"
+    :tiers(_) => "Three tiers! Wah, wah!"
+    :pot => "Govinda ala re!"
   }
 }

@@ -1,3 +1,5 @@
+import ./levels
+
 test "a refusal says what would happen to each person, with their load and their limit" {
   harms: List<Harm> = [
     Harm { person: :kavya, trouble: :unsupported },
@@ -19,4 +21,9 @@ test explain {
   :not_in_team => "Pick a climber first."
   :no_foothold => "There's no foothold that way."
   :taken       => "Someone is already standing there."
+}
+
+test "each tier below the top one has a chant of its own, on every level" {
+  top = levels.all[each(0..levels.all.size)].pot.tier
+  expect Set.of(List.filled_by(top, tier => chant(:tiers(tier + 1)))).size == top
 }
