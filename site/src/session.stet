@@ -59,6 +59,10 @@ pub fn move(direction: Direction) {
 }
 
 fn react_to_step(before: Game) {
+  // The crowd shouts just when the step has earned a cheer.
+  claim after cheer_for(_, _) returned some(_) { shout called and drums.cheer called }
+  claim before shout(_) { cheer_for returned some(_) }
+
   if cheer_for(before, @game) is some(earned) {
     shout(words.chant(earned))
     drums.cheer(@game.completed_tiers())
