@@ -12,10 +12,12 @@ spec fn completes(before: Game, after: Game, count: Int) -> Bool {
 pub fn cheer_for(before: Game, after: Game) -> Cheer? {
   claim (result is some(:pot)) == (after.is_pot_broken and not before.is_pot_broken)
   claim if before.is_pot_broken { result is none }
+
   // No completed tier is met with silence.
   claim every count: Int {
     if completes(before, after, count) and not before.is_pot_broken { result is not none }
   }
+
   // A tier that's cheered has just been completed, and is the highest that has.
   claim if result is some(:tiers(count)) {
     completes(before, after, count) and not after.has_tiers(count + 1)

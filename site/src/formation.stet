@@ -24,8 +24,9 @@ pub fn footing(team: [Climber], spot: Spot) -> Footing {
     :two_shoulders(left, right) => spot.is_over(team[left].spot)
       and spot.is_over(team[right].spot)
       and team[left].spot.across() < team[right].spot.across()
-    :one_shoulder(only) => spot.is_over(team[only].spot)
-      and every lower in team { lower.spot == team[only].spot or not spot.is_over(lower.spot) }
+    :one_shoulder(only) => spot.is_over(team[only].spot) and every lower in team {
+      lower.spot == team[only].spot or not spot.is_over(lower.spot)
+    }
     :thin_air => every lower in team { not spot.is_over(lower.spot) }
   }
 

@@ -153,6 +153,8 @@ pub spec fn Game.is_right_answer(self, step: Step, answer: Refusal?) -> Bool {
   }
 }
 
+pub spec fn Game.allows(self, step: Step) -> Bool { @is_right_answer(step, none) }
+
 // Makes the step, or else returns why not. A refused step changes nothing.
 pub fn Game.step(edit self, step: Step) -> Refusal? {
   spec moved = (old self).team_after(step)
@@ -253,12 +255,23 @@ pub fn Game.completed_tiers(self) -> Int {
 // The ways in which someone has a free foothold with something under it, whether or not the rest of
 // the team could take that step.
 pub fn Game.directions_for(self, person: Person) -> List<Direction> {
-  mover = @index_of(person) else return []
-  Direction.all.filter(direction => {
-    step = Step { person, direction }
-    moved = @team_after(step)
-    @obstacle(step) is none and footing(moved, moved[mover].spot) != :thin_air
-  })
+  // No step that the rules allow is kept from the player, and none is offered that has an obstacle.
+  claim every direction: Direction {
+    if @allows(Step { person, direction }) { result.has(direction) }
+  }
+
+  claim every direction in result { @obstacle(Step { person, direction }) is none }
+
+  Direction.all.filter(direction => @is_offered(Step { person, direction }))
+}
+
+fn Game.is_offered(self, step: Step) -> Bool {
+  claim if @allows(step) { result }
+  claim if result { @obstacle(step) is none }
+
+  mover = @index_of(step.person) else return false
+  moved = @team_after(step)
+  @obstacle(step) is none and footing(moved, moved[mover].spot) != :thin_air
 }
 
 // What `step` would answer, without making the step.
@@ -270,6 +283,8 @@ pub fn Game.refusal_of(self, step: Step) -> Refusal? {
 }
 
 pub fn Game.is_stuck(self) -> Bool {
+  claim result == (not @is_finished() and every step: Step { not @allows(step) })
+
   not @is_finished()
     and @team.all(
       climber => Direction.all.all(

@@ -71,7 +71,9 @@ pub spec fn Lane.is_under_pot(self, spot: Spot) -> Bool {
 
 // The footholds in one tier of the pyramid that has the pot at its peak.
 pub fn Lane.pyramid_tier(self, tier: Int) -> List<Spot> {
-  claim every spot: Spot { result.has(spot) == (spot.tier == tier and @is_under_pot(spot)) }
+  claim every spot: Spot {
+    result.has(spot) == (spot.tier == tier and @is_under_pot(spot))
+  }
 
   List.filled_by(@tier_count() - tier, i => Spot { tier, column: @pot.column + i })
 }

@@ -5,7 +5,8 @@ import ./people { Person }
 
 pub type Sky = morning | noon | evening | night
 
-// `id` names the level in saved games. `route` is a shortest way to finish it, as pars.tests checks.
+// `id` names the level in saved games. `route` is a shortest way to finish it, as pars.tests
+// checks.
 pub data Level {
   key id: Text,
   title: Text,
