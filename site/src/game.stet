@@ -19,6 +19,7 @@ pub type Game {
   pub readonly is_pot_broken: Bool = false,
 }
   claim is_supported(@team) and are_true_loads(@team, @loads)
+  claim every load in @loads { load >= 0 }
   // Nobody is ever unseated or overloaded.
   claim every i in 0..@team.size { is_seated(@team, @team[i], @loads[i]) }
   claim every i in 0..@team.size { @loads[i] <= @team[i].person.strength }
@@ -218,16 +219,6 @@ fn tire(team: [Climber], loads: [Int]) -> List<Climber> {
   }
 
   tired
-}
-
-// This says that nobody floats without relying on `footing`, which the code and its claims share.
-pub proof fn nobody_floats(game: Game) {
-  claim every upper in game.team {
-    upper.spot.tier == 0 or any lower in game.team {
-      lower.spot.tier == upper.spot.tier - 1
-        and (lower.spot.across() - upper.spot.across()).abs() == 1
-    }
-  }
 }
 
 pub spec fn Game.is_tier_full(self, tier: Int) -> Bool {

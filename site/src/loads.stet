@@ -27,6 +27,7 @@ pub spec fn are_true_loads(team: [Climber], loads: [Int]) -> Bool {
 pub fn shoulder_loads(team: [Climber]) -> List<Int> {
   claim result.size == team.size
   claim are_true_loads(team, result)
+  claim every load in result { load >= 0 }
 
   var loads = List.filled(team.size, 0)
   top = team.map(climber => climber.spot.tier).max() else 0
