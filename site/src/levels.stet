@@ -27,6 +27,9 @@ pub fn Level.par(self) -> Int { @route.size }
 pub fn Level.two_star_moves(self) -> Int { @par() * 3 / 2 }
 
 pub fn Level.stars_for(self, moves: Int) -> Int {
+  claim 1 <= result <= 3
+  claim (result == 3) == (moves <= @par()) and (result >= 2) == (2 * moves <= 3 * @par())
+
   if moves <= @par() { 3 } else if moves <= @two_star_moves() { 2 } else { 1 }
 }
 

@@ -17,6 +17,10 @@ pub data Attempt { game: Game, route: List<Step> }
 
 // Plays the saved steps from the start of the level, up to the first one that's refused.
 pub fn Progress.attempt(self, level: Level) -> Attempt {
+  spec saved = @routes.get(level.id) else []
+  claim result.route.is_prefix_of(saved)
+  claim if saved.get(result.route.size) is some(next) { not result.game.allows(next) }
+
   var attempt = Attempt { game: level.start(), route: [] }
   steps = @routes.get(level.id) else return attempt
   for step in steps {
@@ -29,6 +33,17 @@ pub fn Progress.attempt(self, level: Level) -> Attempt {
 
 // A step that the rules refuse is left out.
 pub fn Progress.add_step(edit self, level: Level, step: Step) {
+  spec before = (old self).attempt(level)
+  claim if before.game.allows(step) {
+    @routes.get(level.id) == before.route + [step]
+  } else {
+    identical(self, old self)
+  }
+
+  // No other level's game is touched, and no best is lost or made worse.
+  claim every id, route in old @routes { id == level.id or @routes.get(id) == route }
+  claim every id, best in old @fewest_moves { @fewest_moves.get(id) is some(now) and now <= best }
+
   var attempt = @attempt(level)
   if attempt.game.step(step) is not none { return }
   @routes[level.id] = attempt.route + [step]
@@ -40,6 +55,9 @@ pub fn Progress.add_step(edit self, level: Level, step: Step) {
 
 // Goes back to the position after the first `moves` steps.
 pub fn Progress.rewind(edit self, level: Level, moves: Size) {
+  claim every id, route in old @routes { id == level.id or @routes.get(id) == route }
+  claim identical(@fewest_moves, old @fewest_moves)
+
   var route = @attempt(level).route
   route.truncate(moves)
   @routes[level.id] = route
