@@ -1,5 +1,5 @@
 import test_tabs { css, role }
-import ./playing { moves, open_quiet_tab }
+import ./playing { choose_level, highlighted, moves, news, open_quiet_tab, pick }
 
 with test_tabs
 
@@ -33,5 +33,26 @@ test "keys move nobody while the rules are open" {
   tab.click("How to play")
   tab.press("e")
   tab.click("Got it")
+  expect moves(tab) == "0"
+}
+
+test "a key can ask for a step that has no arrow, and is told why it's refused" {
+  tab = open_quiet_tab()
+  choose_level(tab, "The Cow Won't Move")
+  pick(tab, "Meera")
+  tab.press("q")
+  expect news(tab) == "Meera would have nobody to stand on." and highlighted(tab) == ["Meera"]
+  tab.press("a")
+  expect news(tab) == "There's no foothold that way." and highlighted(tab) == []
+  tab.press("d")
+  expect news(tab) == "Someone is already standing there." and highlighted(tab) == []
+  expect moves(tab) == "0"
+}
+
+test "Hint and Restart have keys, and Undo's does nothing before the first move" {
+  tab = open_quiet_tab()
+  for key in ["ctrl+z", "h", "h"] { tab.press(key) }
+  expect moves(tab) == "1"
+  tab.press("shift+r")
   expect moves(tab) == "0"
 }
