@@ -253,7 +253,18 @@ pub fn Game.directions_for(self, person: Person) -> List<Direction> {
 
   claim every direction in result { @obstacle(Step { person, direction }) is none }
 
-  Direction.all.filter(direction => @is_offered(Step { person, direction }))
+  var offered = List<Direction>()
+  for i, direction in Direction.all {
+    invariant every earlier: Direction {
+      if Int(earlier) < i and @allows(Step { person, direction: earlier }) { offered.has(earlier) }
+    }
+
+    invariant every earlier in offered { @obstacle(Step { person, direction: earlier }) is none }
+
+    if @is_offered(Step { person, direction }) { offered.push(direction) }
+  }
+
+  offered
 }
 
 fn Game.is_offered(self, step: Step) -> Bool {
