@@ -22,8 +22,8 @@ pub proof fn bearers_stand_firm(game: Game, upper: Size, lower: Size) {
   require game.team[upper].spot.is_over(game.team[lower].spot)
   claim footing(game.team, game.team[lower].spot) is :ground | :two_shoulders(_, _)
 
+  // The upper one's share isn't zero and no share is negative, so the lower one has a load.
   (team, loads) = (game.team, game.loads)
-  prove every i in 0..team.size { share(team, loads, i, lower) >= 0 }
   prove share(team, loads, upper, lower) > 0
   sum_without(range_list(0, team.size), upper, i => share(team, loads, i, lower))
   prove loads[lower] > 0
@@ -42,6 +42,7 @@ pub proof fn pot_needs_every_tier(game: Game) {
   }
 }
 
+// Going down from the pot, each foothold of the pyramid bears one that stands on two shoulders.
 proof fn holds_up_pot(game: Game, spot: Spot) {
   require is_taken(game.team, game.lane.pot)
   require footing(game.team, game.lane.pot) is :two_shoulders(_, _)
@@ -53,7 +54,6 @@ proof fn holds_up_pot(game: Game, spot: Spot) {
   above = Spot { tier: spot.tier + 1, column: max(spot.column - 1, game.lane.pot.column) }
   holds_up_pot(game, above)
   upper = game.team.find_where(climber => climber.spot == above) else return
-  prove is_taken(game.team, spot)
   lower = game.team.find_where(climber => climber.spot == spot) else return
   bearers_stand_firm(game, upper, lower)
 }

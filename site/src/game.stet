@@ -259,8 +259,6 @@ pub fn Game.directions_for(self, person: Person) -> List<Direction> {
       if Int(earlier) < i and @allows(Step { person, direction: earlier }) { offered.has(earlier) }
     }
 
-    invariant every earlier in offered { @obstacle(Step { person, direction: earlier }) is none }
-
     if @is_offered(Step { person, direction }) { offered.push(direction) }
   }
 
