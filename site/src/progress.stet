@@ -55,6 +55,8 @@ pub fn Progress.add_step(edit self, level: Level, step: Step) {
 
 // Goes back to the position after the first `moves` steps.
 pub fn Progress.rewind(edit self, level: Level, moves: Size) {
+  spec played = (old self).attempt(level).route
+  claim @routes.get(level.id) == played[..min(moves, played.size)]
   claim every id, route in old @routes { id == level.id or @routes.get(id) == route }
   claim identical(@fewest_moves, old @fewest_moves)
 

@@ -60,6 +60,7 @@ pub fn move(direction: Direction) {
 
 fn react_to_step(before: Game) {
   // The crowd shouts just when the step has earned a cheer.
+  claim cheer_for called
   claim after cheer_for(_, _) returned some(_) { shout called and drums.cheer called }
   claim before shout(_) { cheer_for returned some(_) }
 
