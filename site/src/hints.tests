@@ -1,5 +1,5 @@
 import test_tabs { css, wait }
-import ./playing { choose_level, moves, news, open_quiet_tab, play }
+import ./playing { choose_level, highlighted, moves, news, open_quiet_tab, picked, play }
 
 with test_tabs
 
@@ -35,6 +35,18 @@ test "a hint that's overtaken by a move never shows" {
   play(tab, "lata →")
   wait(1s)
   expect news(tab) == "Pick an arrow to move Lata."
+}
+
+test "a hint that comes late leaves the player's own pick and its refusal alone" {
+  tab = open_quiet_tab()
+  play(tab, "lata →")
+  tab.click("Hint")
+  play(tab, "ganpat ↖")
+  wait(1s)
+  expect picked(tab) == ["Ganpat"] and highlighted(tab) == ["Chotu"]
+  expect news(tab) == "Chotu would carry 84 kg, and can bear only 12."
+  tab.click("Do it")
+  expect moves(tab) == "2"
 }
 
 test "at a dead end, both the page and the coach say to undo" {

@@ -16,6 +16,8 @@ pub fn news(tab: BrowserTab) -> Text { tab.texts(css("p[role=status]")).join("")
 
 pub fn highlighted(tab: BrowserTab) -> List<Text> { tab.texts(css(".climber.harmed .name")) }
 
+pub fn picked(tab: BrowserTab) -> List<Text> { tab.texts(css("[aria-pressed=true] .name")) }
+
 pub fn moves(tab: BrowserTab) -> Text { tab.texts(css(".moves")).join("") }
 
 pub fn choose_level(tab: BrowserTab, title: Str) {
