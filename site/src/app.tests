@@ -1,6 +1,6 @@
-import test_tabs { css }
+import test_tabs { css, wait }
 import ./levels
-import ./playing { choose_level, open_quiet_tab, pick }
+import ./playing { choose_level, highlighted, moves, open_quiet_tab, pick, picked, play }
 
 with test_tabs
 
@@ -18,6 +18,25 @@ test "the last pot can be won by clicks, and the loads that are drawn always add
   expect tab.is_visible("All down in 48 moves!")
   tab.click("Next pot")
   expect tab.is_visible("First Steps")
+}
+
+const play_keys: List<Text> = ["h", "left", "right", "q", "e", "a", "d", "z", "c", "ctrl+z"]
+
+test "a pick, a refusal and the moves stay as the player left them, however long they wait" (
+  presses: [u8; 6],
+) {
+  set_time_limit(120s)
+  tab = open_quiet_tab()
+
+  // This is off the level's route, so the coach has to think.
+  play(tab, "lata →")
+  for press in presses { tab.press(play_keys[press % play_keys.size]) }
+  (chosen, named, made) = (picked(tab), highlighted(tab), moves(tab))
+  is_refused = tab.is_visible(css(".refused"))
+  wait(10s)
+  expect chosen == [] or picked(tab) == chosen
+  expect highlighted(tab) == named and tab.is_visible(css(".refused")) == is_refused
+  expect moves(tab) == made
 }
 
 test "random clicks, keys and reloads never break the page" {
