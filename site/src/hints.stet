@@ -61,7 +61,9 @@ fn suggest_from(trail: Trail) -> Bool {
   step = trail.route.get(made) else return false
   if trail.level_id != @here.level_id or trail.route[..made] != @here.route { return false }
   @hint = :suggestion(step, trail.route.size - made)
-  session.select(step.person)
+
+  // The player may have picked someone while the coach was thinking.
+  if session.selected is none { session.select(step.person) }
   true
 }
 
