@@ -1,5 +1,5 @@
-import test_tabs { css, role }
-import ./playing { choose_level, highlighted, moves, news, open_quiet_tab, pick }
+import test_tabs { BrowserTab, css, role }
+import ./playing { choose_level, highlighted, moves, news, open_quiet_tab, pick, play }
 
 with test_tabs
 
@@ -55,4 +55,26 @@ test "Hint and Restart have keys, and Undo's does nothing before the first move"
   expect moves(tab) == "1"
   tab.press("shift+r")
   expect moves(tab) == "0"
+}
+
+test "holding Enter on an arrow makes one move" {
+  tab = open_quiet_tab()
+  play(tab, "chotu ↗")
+  tab.focus("Step right")
+  hold(tab, "enter")
+  expect moves(tab) == "2"
+}
+
+test "holding Space for the last step leaves the result up" {
+  tab = open_quiet_tab()
+  play(tab, "chotu ↗→→")
+  tab.focus("Step down and right")
+  hold(tab, "space")
+  expect tab.texts(css(".victory h2")) == ["All down in 4 moves!"]
+}
+
+fn hold(tab: BrowserTab, key: Str) {
+  tab.key_down(key)
+  for _ in 0..3 { tab.key_repeat(key) }
+  tab.key_up(key)
 }
