@@ -1,4 +1,5 @@
 import test_tabs { BrowserTab, css, role }
+import ./levels
 import ./playing { choose_level, highlighted, moves, news, open_quiet_tab, pick, play }
 
 with test_tabs
@@ -77,4 +78,20 @@ fn hold(tab: BrowserTab, key: Str) {
   tab.key_down(key)
   for _ in 0..3 { tab.key_repeat(key) }
   tab.key_up(key)
+}
+
+test "holding a key that presses a button does just what one press does, all through a level" {
+  set_time_limit(120s)
+  key = each("enter", "space", "h")
+  (pressed, held) = (open_quiet_tab(), open_quiet_tab(browser: "other"))
+  for step in levels.all[0].route {
+    for target in [role(:button, step.person.title), "Step {step.direction.words}"] {
+      pressed.press_in(target, key)
+      held.focus(target)
+      hold(held, key)
+      expect held.screen() == pressed.screen()
+    }
+  }
+
+  expect held.is_visible("All down in 4 moves!")
 }

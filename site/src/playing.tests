@@ -26,8 +26,8 @@ pub fn choose_level(tab: BrowserTab, title: Str) {
 }
 
 // With the sound off, a test can run in the simulated browser, which is much quicker.
-pub fn open_quiet_tab() -> BrowserTab {
-  tab = open_tab("/")
+pub fn open_quiet_tab(browser: Str = "tab") -> BrowserTab {
+  tab = open_tab("/", browser: browser)
   if tab.is_visible("Turn sound off") { tab.click("Turn sound off") }
   tab
 }
