@@ -5,6 +5,7 @@ import ./lane { Direction }
 import ./layout { hip_y, x_of, y_of }
 import ./people { Person }
 import ./session
+import ./svg_button { SvgButton }
 
 // An arrow may appear right under the mouse, so a press has to travel this many pixels to be a
 // drag.
@@ -32,13 +33,6 @@ task let_go {
   }
 }
 
-// A button in an SVG has to listen for its own keys.
-pub fn is_press(event: KeyEvent) -> Bool {
-  if event.key is not "Enter" | " " { return false }
-  event.prevent_default()
-  true
-}
-
 table degrees_of(direction: Direction) -> Int {
   :right      => 0
   :down_right => 55
@@ -62,16 +56,13 @@ view Arrow(game: Game, step: Step) {
   mover = game.index_of(step.person) else return
   target = game.team[mover].spot.toward(step.direction)
 
-  <g
+  <SvgButton
     class="arrow"
     class.suggested={hints.suggested_step == step}
     class.unsafe={game.refusal_of(step) is not none}
-    role="button"
-    tabindex="0"
     aria-label="Step {step.direction.words}"
     transform="translate({x_of(game.lane, target)} {y_of(game, target) - 62})"
-    on.click={session.move(step.direction)}
-    on.keydown={if is_press(event) { session.move(step.direction) }}
+    on.press={session.move(step.direction)}
     on.pointerup={if ends_drag(event) { session.move(step.direction) }}
     on.pointerenter={@pointed_at_move = session.moves}
     on.pointerleave={@pointed_at_move = none}
@@ -79,7 +70,7 @@ view Arrow(game: Game, step: Step) {
     <circle class="reach" r="36"/>
     <circle class="disc" r="19"/>
     <path d="M-8 0 H8 M1 -7 L8 0 L1 7" transform="rotate({degrees_of(step.direction)})"/>
-  </g>
+  </SvgButton>
   if @pointed_at_move == session.moves { <Preview game={game} step={step}/> }
 }
 

@@ -30,7 +30,8 @@ pub fn press(event: KeyEvent) {
     :move(direction) => session.move(direction)
     :undo => session.undo()
     :start_over => session.start_over()
-    :hint => hints.press()
+    // If this repeated, it would ask for each step and make it, to the end of the level.
+    :hint => if not event.repeat { hints.press() }
   }
 }
 

@@ -1,5 +1,5 @@
 // The picture in which the game is played.
-import ./arrows { Arrows, grab, is_press }
+import ./arrows { Arrows, grab }
 import ./crowd { FrontRow }
 import ./figure { Figure }
 import ./game { Game }
@@ -10,6 +10,7 @@ import ./pot { HangingPot }
 import ./safety { Harm }
 import ./session
 import ./street { Cow, Street }
+import ./svg_button { SvgButton }
 import ./words
 
 // The street is an SVG of its own, so that it isn't painted again whenever a climber moves.
@@ -87,24 +88,21 @@ view Teammate(game: Game, index: Int) {
   height = shoulder_height(person)
   is_harmed = session.harms.any(harm => harm.person == person)
 
-  <g
+  <SvgButton
     class="climber"
     class.harmed={is_harmed}
-    role="button"
-    tabindex="0"
     aria-label={person.title}
     aria-pressed={session.selected == person}
     style.translate="{x_of(game.lane, climber.spot)}px {y_of(game, climber.spot)}px"
     on.pointerdown={grab(person, event)}
-    on.click={session.select(person)}
-    on.keydown={if is_press(event) { session.select(person) }}
+    on.press={session.select(person)}
   >
     <rect class="reach" x="-40" y={-height} width="80" height={height - 24}/>
     <g class="figure"><Figure game={game} index={index} is_harmed={is_harmed}/></g>
     <g transform="translate(0 {hip_y(person) - 16})">
       <Gauge climber={climber} load={game.loads[index]}/>
     </g>
-  </g>
+  </SvgButton>
 }
 
 view Outcry(game: Game, harm: Harm) {
