@@ -16,6 +16,13 @@ test "pointing at an arrow shows how the loads would shift" {
   expect tab.attribute(css(".change"), "transform") == "translate(0 -46)"
 }
 
+test "tabbing to an arrow shows how the loads would shift" {
+  tab = open_quiet_tab()
+  for key in ["right", "e"] { tab.press(key) }
+  tab.press_in(role(:button, "Lata"), "tab")
+  expect tab.is_focused("Step right") and tab.texts(css(".change")) == ["−12", "+12"]
+}
+
 test "dragging a climber to an arrow makes one move" {
   tab = open_quiet_tab()
   point(tab, -84.0, -70.0)
