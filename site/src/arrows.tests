@@ -1,5 +1,6 @@
 import test_tabs { BrowserTab, css, role }
-import ./playing { moves, open_quiet_tab, play }
+import ./levels
+import ./playing { choose_level, moves, open_quiet_tab, pick, picked, play }
 
 with test_tabs
 
@@ -21,6 +22,28 @@ test "tabbing to an arrow shows how the loads would shift" {
   for key in ["right", "e"] { tab.press(key) }
   tab.press_in(role(:button, "Lata"), "tab")
   expect tab.is_focused("Step right") and tab.texts(css(".change")) == ["−12", "+12"]
+}
+
+test "the keyboard is shown all that the mouse is, at each step of a level" {
+  set_time_limit(120s)
+  level = levels.all[each(0, 3)]
+  (mouse, keyboard) = (open_quiet_tab(), open_quiet_tab(browser: "other"))
+  for tab in [mouse, keyboard] { choose_level(tab, level.title) }
+  for step in level.route {
+    arrow = "Step {step.direction.words}"
+    pick(mouse, step.person.title)
+    mouse.hover(arrow)
+
+    // An arrow keeps the focus after a step, so the same step again needs only Enter.
+    if picked(keyboard) != [step.person.title] {
+      keyboard.press_in(role(:button, step.person.title), "enter")
+    }
+
+    keyboard.focus(arrow)
+    expect keyboard.texts(css(".page")) == mouse.texts(css(".page"))
+    mouse.click(arrow)
+    keyboard.press("enter")
+  }
 }
 
 test "dragging a climber to an arrow makes one move" {
