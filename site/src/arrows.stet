@@ -43,15 +43,23 @@ table degrees_of(direction: Direction) -> Int {
 }
 
 pub view Arrows(game: Game, person: Person) {
+  // The mouse and the focus may be on different arrows, and the later to arrive gets the preview.
+  var latest: Direction? = none
+
   for direction in game.directions_for(person) {
-    <Arrow game={game} step={Step { person, direction }}/>
+    <Arrow game={game} step={Step { person, direction }} latest={edit @latest}/>
   }
 }
 
 // An arrow for a step that would be refused can still be pressed, to find out why.
-view Arrow(game: Game, step: Step) {
+view Arrow(game: Game, step: Step, edit latest: Direction?) {
   // The arrow moves when the game does, so a preview is only good for the move that it began on.
   var pointed_at_move: Int? = none
+
+  fn start_preview() {
+    @pointed_at_move = session.moves
+    @latest = step.direction
+  }
 
   mover = game.index_of(step.person) else return
   target = game.team[mover].spot.toward(step.direction)
@@ -64,14 +72,19 @@ view Arrow(game: Game, step: Step) {
     transform="translate({x_of(game.lane, target)} {y_of(game, target) - 62})"
     on.press={session.move(step.direction)}
     on.pointerup={if ends_drag(event) { session.move(step.direction) }}
-    on.pointerenter={@pointed_at_move = session.moves}
+    on.pointerenter={start_preview()}
+    on.focus={start_preview()}
+    on.keyup={start_preview()}
     on.pointerleave={@pointed_at_move = none}
+    on.blur={@pointed_at_move = none}
   >
     <circle class="reach" r="36"/>
     <circle class="disc" r="19"/>
     <path d="M-8 0 H8 M1 -7 L8 0 L1 7" transform="rotate({degrees_of(step.direction)})"/>
   </SvgButton>
-  if @pointed_at_move == session.moves { <Preview game={game} step={step}/> }
+  if @latest == step.direction and @pointed_at_move == session.moves {
+    <Preview game={game} step={step}/>
+  }
 }
 
 // Shows how each load would change.

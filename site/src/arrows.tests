@@ -24,6 +24,23 @@ test "tabbing to an arrow shows how the loads would shift" {
   expect tab.is_focused("Step right") and tab.texts(css(".change")) == ["−12", "+12"]
 }
 
+test "there's one preview at a time, and it goes with the focus" {
+  tab = open_quiet_tab()
+  play(tab, "chotu ↗")
+  tab.hover("Step right")
+  tab.focus("Step down and left")
+  expect tab.texts(css(".change")) == ["−24"]
+  tab.focus("Undo")
+  expect tab.texts(css(".change")) == []
+}
+
+test "an arrow that keeps the focus after a step shows the next one" {
+  tab = open_quiet_tab()
+  play(tab, "chotu ↗")
+  tab.press_in("Step right", each("enter", "space"))
+  expect moves(tab) == "2" and tab.texts(css(".change")) == ["−12", "+12"]
+}
+
 test "the keyboard is shown all that the mouse is, at each step of a level" {
   set_time_limit(120s)
   level = levels.all[each(0, 3)]
