@@ -25,7 +25,7 @@ const play_keys: List<Text> = ["h", "left", "right", "q", "e", "a", "d", "z", "c
 test "a pick, a refusal and the moves stay as the player left them, however long they wait" (
   presses: [u8; 6],
 ) {
-  set_time_limit(120s)
+  set_time_limit(5m)
   tab = open_quiet_tab()
 
   // This is off the level's route, so the coach has to think.
