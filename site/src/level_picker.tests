@@ -63,6 +63,28 @@ test "Restart applies to the pot that it asked about, even if another tab has mo
   expect moves(second) == "1"
 }
 
+test "Restart asks again if another tab has played on since it asked" {
+  (first, second) = (open_quiet_tab(), open_quiet_tab())
+  play(first, "chotu ←→←→←")
+  first.click("Restart")
+  play(second, "chotu →↗→")
+  first.click("Start again")
+  expect moves(second) == "8"
+  expect first.is_visible("Your 8 moves will be lost.")
+  first.click("Start again")
+  expect moves(second) == "0"
+}
+
+test "a tab that has missed some moves catches up, and doesn't throw them away" {
+  tab = open_quiet_tab()
+  play(tab, "chotu ←→←→←→↗→")
+  ahead = tab.stored(:local, "progress") else panic("nothing was saved")
+  for _ in 0..6 { tab.click("Undo") }
+  tab.store(:local, "progress", ahead, is_heard: false)
+  tab.click(each("Undo", "Restart"))
+  expect tab.stored(:local, "progress") == ahead and moves(tab) == "8"
+}
+
 test "a saved game is cut short at a step that the rules refuse" {
   tab = open_quiet_tab()
   play(tab, "chotu ↗→→")
