@@ -53,10 +53,16 @@ pub fn Progress.add_step(edit self, level: Level, step: Step) {
   }
 }
 
-// Goes back to the position after the first `moves` steps.
-pub fn Progress.rewind(edit self, level: Level, moves: Size) {
+// Goes back to the position after the first `moves` steps. `seen` is the game that the player was
+// looking at when they asked, and another tab may have changed it since.
+pub fn Progress.rewind(edit self, level: Level, seen: [Step], moves: Size) {
   spec played = (old self).attempt(level).route
-  claim @routes.get(level.id) == played[..min(moves, played.size)]
+  claim if played == seen {
+    @routes.get(level.id) == played[..min(moves, played.size)]
+  } else {
+    identical(self, old self)
+  }
+
   claim every id, route in old @routes { id == level.id or @routes.get(id) == route }
   claim identical(@fewest_moves, old @fewest_moves)
 

@@ -48,7 +48,7 @@ test "saved games and bests agree with a plain history, through a save at each t
       }
       :undo | :restart => {
         kept = if action is :undo { max(history.moves() - 1, 0) } else { 0 }
-        progress.rewind(level, kept)
+        progress.rewind(level, progress.attempt(level).route, kept)
         history.games.truncate(kept + 1)
       }
       :switch_level => current = 1 - current

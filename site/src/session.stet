@@ -85,7 +85,7 @@ action shout(text: Text) {
 
 pub fn undo() {
   last = @route.last() else return
-  rewind(@level, @moves - 1)
+  rewind(@level, @route, @moves - 1)
   select(last.person)
 }
 
@@ -93,24 +93,25 @@ pub action start_over() {
   skip if running
 
   // Another tab may change the level while the question is up.
-  asked_about = @level
+  (asked_about, seen) = (@level, @route)
   if @moves > few_moves and not @game.is_finished() {
     detail = "Your {@moves} moves will be lost."
     is_sure = await dialog.confirm("Start this pot again?", detail: detail, accept: "Start again")
     if not is_sure { return }
   }
 
-  rewind(asked_about, 0)
+  rewind(asked_about, seen, 0)
 }
 
-fn rewind(which: Level, moves_kept: Size) {
+fn rewind(which: Level, seen: [Step], moves_kept: Size) {
   settle()
-  @saved.change(it => it.rewind(which, moves_kept))
+  @saved.change(it => it.rewind(which, seen, moves_kept))
 }
 
 // A level goes on from where it was left, unless it was finished.
 pub fn open_level(chosen: Level) {
   settle()
-  if @record.attempt(chosen).game.is_finished() { rewind(chosen, 0) }
+  left = @record.attempt(chosen)
+  if left.game.is_finished() { rewind(chosen, left.route, 0) }
   @saved.change(it => it.level_id = chosen.id)
 }
