@@ -104,4 +104,8 @@ test "the game can be played if what's saved is nonsense, or if nothing can be s
   tab.set_storage_full(each(false, true))
   play(tab, "chotu ↗→")
   expect moves(tab) == "2"
+  tab.click("Undo")
+  expect moves(tab) == "1"
+  tab.click("Restart")
+  expect moves(tab) == "0"
 }

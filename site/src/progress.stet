@@ -54,9 +54,10 @@ pub fn Progress.add_step(edit self, level: Level, step: Step) {
 }
 
 // Goes back to the position after the first `moves` steps. `seen` is the game that the player was
-// looking at when they asked, and another tab may have changed it since.
-pub fn Progress.rewind(edit self, level: Level, seen: [Step], moves: Size) {
+// looking at when they asked, and this returns false if another tab has changed it since.
+pub fn Progress.rewind(edit self, level: Level, seen: [Step], moves: Size) -> Bool {
   spec played = (old self).attempt(level).route
+  claim result == (played == seen)
   claim if played == seen {
     @routes.get(level.id) == played[..min(moves, played.size)]
   } else {
@@ -67,8 +68,10 @@ pub fn Progress.rewind(edit self, level: Level, seen: [Step], moves: Size) {
   claim identical(@fewest_moves, old @fewest_moves)
 
   var route = @attempt(level).route
+  if route != seen { return false }
   route.truncate(moves)
   @routes[level.id] = route
+  true
 }
 
 pub fn Progress.stars(self, level: Level) -> Int {

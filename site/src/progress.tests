@@ -48,7 +48,8 @@ test "saved games and bests agree with a plain history, through a save at each t
       }
       :undo | :restart => {
         kept = if action is :undo { max(history.moves() - 1, 0) } else { 0 }
-        progress.rewind(level, progress.attempt(level).route, kept)
+        is_rewound = progress.rewind(level, progress.attempt(level).route, kept)
+        expect is_rewound
         history.games.truncate(kept + 1)
       }
       :switch_level => current = 1 - current

@@ -85,25 +85,27 @@ action shout(text: Text) {
 
 pub fn undo() {
   last = @route.last() else return
-  rewind(@level, @route, @moves - 1)
-  select(last.person)
+  if rewind(@level, @route, @moves - 1) { select(last.person) }
 }
 
 pub action start_over() {
   skip if running
 
-  // Another tab may change the level while the question is up.
-  (asked_about, seen) = (@level, @route)
-  if @moves > few_moves and not @game.is_finished() {
-    detail = "Your {@moves} moves will be lost."
-    is_sure = await dialog.confirm("Start this pot again?", detail: detail, accept: "Start again")
-    if not is_sure { return }
-  }
+  // While the question is up, another tab may change the level, or play on in this one.
+  asked_about = @level
+  loop {
+    seen = @record.attempt(asked_about)
+    if seen.route.size > few_moves and not seen.game.is_finished() {
+      detail = "Your {seen.route.size} moves will be lost."
+      is_sure = await dialog.confirm("Start this pot again?", detail: detail, accept: "Start again")
+      if not is_sure { return }
+    }
 
-  rewind(asked_about, seen, 0)
+    if rewind(asked_about, seen.route, 0) { return }
+  }
 }
 
-fn rewind(which: Level, seen: [Step], moves_kept: Size) {
+fn rewind(which: Level, seen: [Step], moves_kept: Size) -> Bool {
   settle()
   @saved.change(it => it.rewind(which, seen, moves_kept))
 }
@@ -112,6 +114,6 @@ fn rewind(which: Level, seen: [Step], moves_kept: Size) {
 pub fn open_level(chosen: Level) {
   settle()
   left = @record.attempt(chosen)
-  if left.game.is_finished() { rewind(chosen, left.route, 0) }
+  if left.game.is_finished() { _ = rewind(chosen, left.route, 0) }
   @saved.change(it => it.level_id = chosen.id)
 }
