@@ -19,6 +19,8 @@ pub data Attempt { game: Game, route: List<Step> }
 pub fn Progress.attempt(self, level: Level) -> Attempt {
   spec saved = @routes.get(level.id) else []
   claim result.route.is_prefix_of(saved)
+  claim result.game.lane == level.lane()
+  claim if result.route.is_empty() { result.game == level.start() }
   claim if saved.get(result.route.size) is some(next) { not result.game.allows(next) }
 
   var attempt = Attempt { game: level.start(), route: [] }
@@ -29,6 +31,11 @@ pub fn Progress.attempt(self, level: Level) -> Attempt {
   }
 
   attempt
+}
+
+spec fn finishes(game: Game, step: Step) -> Bool {
+  var next = game
+  next.step(step) is none and next.is_finished()
 }
 
 // A step that the rules refuse is left out.
@@ -43,6 +50,16 @@ pub fn Progress.add_step(edit self, level: Level, step: Step) {
   // No other level's game is touched, and no best is lost or made worse.
   claim every id, route in old @routes { id == level.id or @routes.get(id) == route }
   claim every id, best in old @fewest_moves { @fewest_moves.get(id) is some(now) and now <= best }
+
+  // Only a step that finishes the game can set a best, and then to the moves that it took.
+  claim if finishes(before.game, step) {
+    made = before.route.size + 1
+    @fewest_moves.get(level.id) == min(made, (old @fewest_moves).get(level.id) else made)
+  } else {
+    identical(@fewest_moves, old @fewest_moves)
+  }
+
+  claim every id, best in @fewest_moves { id == level.id or (old @fewest_moves).get(id) == best }
 
   var attempt = @attempt(level)
   if attempt.game.step(step) is not none { return }
@@ -75,6 +92,8 @@ pub fn Progress.rewind(edit self, level: Level, seen: [Step], moves: Size) -> Bo
 }
 
 pub fn Progress.stars(self, level: Level) -> Int {
+  claim (result == 0) == not @fewest_moves.has(level.id)
+
   @fewest_moves.get(level.id).map(moves => level.stars_for(moves)) else 0
 }
 
