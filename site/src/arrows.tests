@@ -89,7 +89,7 @@ test "a click on a climber's head doesn't press the arrow that comes up there" {
   tab.pointer_down()
   point(tab, -17.0, -144.0)
   tab.pointer_up()
-  expect tab.texts(css("[aria-pressed=true] .name")) == ["Ganpat"]
+  expect picked(tab) == ["Ganpat"]
   expect tab.count(css(".refused")) == 0
 }
 

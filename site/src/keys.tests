@@ -1,6 +1,6 @@
 import test_tabs { BrowserTab, css, role }
 import ./levels
-import ./playing { choose_level, highlighted, moves, news, open_quiet_tab, pick, play }
+import ./playing { choose_level, highlighted, moves, news, open_quiet_tab, pick, picked, play }
 
 with test_tabs
 
@@ -17,7 +17,7 @@ test "the arrow keys go through the team in the order in which they now stand" {
   for key in ["left", "q", "c", "right", "e", "d"] { tab.press(key) }
   for expected in ["Lata", "Ganpat", "Chotu"] {
     tab.press("right")
-    expect tab.texts(css("[aria-pressed=true] .name")) == [expected]
+    expect picked(tab) == [expected]
   }
 }
 
@@ -58,6 +58,12 @@ test "Hint and Restart have keys, and Undo's does nothing before the first move"
   expect moves(tab) == "0"
 }
 
+fn hold(tab: BrowserTab, key: Str) {
+  tab.key_down(key)
+  for _ in 0..3 { tab.key_repeat(key) }
+  tab.key_up(key)
+}
+
 test "holding Enter on an arrow makes one move" {
   tab = open_quiet_tab()
   play(tab, "chotu ↗")
@@ -72,12 +78,6 @@ test "holding Space for the last step leaves the result up" {
   tab.focus("Step down and right")
   hold(tab, "space")
   expect tab.texts(css(".victory h2")) == ["All down in 4 moves!"]
-}
-
-fn hold(tab: BrowserTab, key: Str) {
-  tab.key_down(key)
-  for _ in 0..3 { tab.key_repeat(key) }
-  tab.key_up(key)
 }
 
 test "holding a key that presses a button does just what one press does, all through a level" {
