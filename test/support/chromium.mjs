@@ -1,0 +1,141 @@
+// Drives the built site in a real Chromium, for what a page test can't do: kill the browser, and
+// read the pixels that it paints.
+import { spawn } from "node:child_process"
+import { once } from "node:events"
+import { existsSync, mkdtempSync, readFileSync, rmSync } from "node:fs"
+import { createServer } from "node:http"
+import { tmpdir } from "node:os"
+import { extname, join } from "node:path"
+import { setTimeout as sleep } from "node:timers/promises"
+
+const types = { ".html": "text/html", ".js": "text/javascript", ".css": "text/css", ".svg": "image/svg+xml" }
+const keys = { "↖": "q", "↗": "e", "←": "a", "→": "d", "↙": "z", "↘": "c" }
+
+// Runs `work` with a browser that has never been used, and leaves nothing behind.
+export async function withBrowser(work) {
+  const server = createServer((request, response) => {
+    const file = join(process.env.SITE, request.url === "/" ? "index.html" : request.url)
+    if (!existsSync(file)) return response.end()
+    response.setHeader("content-type", types[extname(file)] ?? "text/plain").end(readFileSync(file))
+  })
+
+  await once(server.listen(0, "127.0.0.1"), "listening")
+  const browser = new Browser(`http://127.0.0.1:${server.address().port}`)
+  try {
+    await browser.start()
+    await work(browser)
+  } finally {
+    await browser.kill()
+    server.close()
+    rmSync(browser.profile, { recursive: true, maxRetries: 10 })
+  }
+}
+
+class Browser {
+  profile = mkdtempSync(join(tmpdir(), "curd-pot-"))
+  waiting = new Map()
+  sent = 0
+
+  constructor(origin) { this.origin = origin }
+
+  // Starts on a blank page of the site, from which its storage can be set up.
+  async start() {
+    const flags = ["--headless", "--remote-debugging-pipe", "--mute-audio", `--user-data-dir=${this.profile}`]
+    if (process.getuid() === 0) flags.push("--no-sandbox")
+    this.child = spawn(process.env.CHROME_PATH ?? process.env.CHROME ?? "chromium", flags, {
+      detached: true,
+      env: { ...process.env, TMPDIR: this.profile },
+      stdio: ["ignore", "ignore", "ignore", "pipe", "pipe"],
+    })
+
+    this.ended = once(this.child, "close")
+    let unread = ""
+    this.child.stdio[4].setEncoding("utf8").on("data", text => {
+      const messages = (unread + text).split("\0")
+      unread = messages.pop()
+      for (const message of messages.map(it => JSON.parse(it))) this.waiting.get(message.id)?.(message)
+    })
+
+    this.session = undefined
+    const { targetId } = await this.send("Target.createTarget", { url: "about:blank" })
+    this.session = (await this.send("Target.attachToTarget", { targetId, flatten: true })).sessionId
+    await this.resize(1280, 800)
+    await this.send("Page.navigate", { url: `${this.origin}/pot.svg` })
+    await this.until(() => location.pathname === "/pot.svg")
+  }
+
+  // Ends all of its processes at once, with no chance to write anything.
+  async kill() {
+    if (this.child.exitCode === null && this.child.signalCode === null) process.kill(-this.child.pid, "SIGKILL")
+    await this.ended
+  }
+
+  async send(method, params = {}) {
+    const id = ++this.sent
+    const reply = new Promise(resolve => this.waiting.set(id, resolve))
+    this.child.stdio[3].write(JSON.stringify({ id, method, params, sessionId: this.session }) + "\0")
+    const { result, error } = await Promise.race([reply, sleep(60_000, { error: "no reply" }, { ref: false })])
+    if (error) throw new Error(`${method}: ${JSON.stringify(error)}`)
+    return result
+  }
+
+  // Calls a function in the page.
+  async run(code, ...values) {
+    const expression = `(${code})(...${JSON.stringify(values)})`
+    const reply = await this.send("Runtime.evaluate", { expression, awaitPromise: true, returnByValue: true })
+    if (reply.exceptionDetails) throw new Error(reply.result.description)
+    return reply.result.value
+  }
+
+  async until(code, ...values) {
+    for (const deadline = Date.now() + 20_000; !(await this.run(code, ...values)); await sleep(20)) {
+      if (Date.now() > deadline) {
+        const shown = await this.run(() => document.body?.innerText)
+        throw new Error(`waited in vain for ${code} with ${values}, and the page shows:\n${shown}`)
+      }
+    }
+  }
+
+  resize(width, height) {
+    return this.send("Emulation.setDeviceMetricsOverride", { width, height, deviceScaleFactor: 1, mobile: false })
+  }
+
+  async open() {
+    await this.send("Page.navigate", { url: this.origin })
+    await this.shows(".climber")
+  }
+
+  // Waits for an element, or for one with just this text.
+  shows(selector, text) {
+    return this.until(
+      (selector, text) => [...document.querySelectorAll(selector)].some(it => !text || it.textContent === text),
+      selector,
+      text,
+    )
+  }
+
+  count(selector) { return this.run(selector => document.querySelectorAll(selector).length, selector) }
+
+  async click(selector) {
+    await this.shows(selector)
+    await this.run(it => document.querySelector(it).dispatchEvent(new MouseEvent("click", { bubbles: true })), selector)
+  }
+
+  async press(key) {
+    for (const type of ["keyDown", "keyUp"]) await this.send("Input.dispatchKeyEvent", { type, key })
+  }
+
+  async choosePot(number) {
+    await this.click(".current button")
+    await this.click(`.choice:nth-child(${number})`)
+    await this.shows(".current button", `Pot ${number} of 10`)
+  }
+
+  // Plays a route such as "Chotu ↗→, Lata →", by the keys.
+  async play(route) {
+    for (const [name, arrows] of route.split(", ").map(part => part.split(" "))) {
+      await this.click(`.climber[aria-label=${name}]`)
+      for (const arrow of arrows) await this.press(keys[arrow])
+    }
+  }
+}
