@@ -87,6 +87,11 @@ class Browser {
     return reply.result.value
   }
 
+  async runAtEachLoad(code) {
+    await this.send("Page.enable")
+    await this.send("Page.addScriptToEvaluateOnNewDocument", { source: `(${code})()` })
+  }
+
   async until(code, ...values) {
     for (const deadline = Date.now() + 20_000; !(await this.run(code, ...values)); await sleep(20)) {
       if (Date.now() > deadline) {
