@@ -8,12 +8,15 @@ import ./help { HelpButton, Legend }
 import ./keys
 import ./level_picker { LevelPicker }
 import ./roster { Roster }
+import ./saving
 import ./scoreboard { Brief, Scoreboard }
 import ./session
 import ./stage { Stage }
 import ./victory { Victory }
 
 view Page() {
+  if saving.is_loading { return }
+
   <div class="page dark" on.keydown={keys.press(event)}>
     <header>
       <h1>"Reaching the Curd Pot"</h1>

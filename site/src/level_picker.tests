@@ -78,18 +78,18 @@ test "Restart asks again if another tab has played on since it asked" {
 test "a tab that has missed some moves catches up, and doesn't throw them away" {
   tab = open_quiet_tab()
   play(tab, "chotu ←→←→←→↗→")
-  ahead = tab.stored(:local, "progress") else panic("nothing was saved")
+  ahead = tab.stored(:unsent, "save") else panic("nothing was saved")
   for _ in 0..6 { tab.click("Undo") }
-  tab.store(:local, "progress", ahead, is_heard: false)
+  tab.store(:unsent, "save", ahead, is_heard: false)
   tab.click(each("Undo", "Restart"))
-  expect tab.stored(:local, "progress") == ahead and moves(tab) == "8"
+  expect tab.stored(:unsent, "save") == ahead and moves(tab) == "8"
 }
 
 test "a saved game is cut short at a step that the rules refuse" {
   tab = open_quiet_tab()
   play(tab, "chotu ↗→→")
-  text = tab.stored(:local, "progress") else panic("nothing was saved")
-  tab.store(:local, "progress", text.replace(`"right"`, `"up_left"`))
+  text = tab.stored(:unsent, "save") else panic("nothing was saved")
+  tab.store(:unsent, "save", text.replace(`"right"`, `"up_left"`))
   tab.reload()
   expect moves(tab) == "1"
   play(tab, "chotu →")

@@ -1,5 +1,4 @@
 // The state of play, and what the player can do to it.
-import storage
 import widgets/dialog
 import ./cheers { cheer_for }
 import ./drums
@@ -7,14 +6,12 @@ import ./game { Game, Refusal, Step }
 import ./lane { Direction }
 import ./levels { Level }
 import ./people { Person }
-import ./progress { Progress }
 import ./safety { Harm }
+import ./saving
 import ./words
 
 // Starting over asks first, if it would throw away more moves than this.
 const few_moves = 4
-
-live saved = storage.slot("progress", Progress {}, on.outside_change: settle())
 
 pub var selected: Person? = none
 
@@ -24,7 +21,7 @@ pub var refusal: Refusal? = none
 // What the crowd is shouting.
 pub var cheer: Text? = none
 
-pub live record = @saved.value
+pub live record = saving.record
 pub live level_index = levels.all.find_where(it => it.id == @record.level_id) else 0
 pub live level = levels.all[@level_index]
 live attempt = @record.attempt(@level)
@@ -39,7 +36,7 @@ pub fn select(person: Person?) {
 }
 
 // Clears all that was about the last position, when the game jumps to another.
-fn settle() {
+pub fn settle() {
   select(none)
   @cheer = none
 }
@@ -54,7 +51,7 @@ pub fn move(direction: Direction) {
   }
 
   before = @game
-  @saved.change(it => it.add_step(current, step))
+  saving.change(it => it.add_step(current, step))
   react_to_step(before)
 }
 
@@ -107,7 +104,7 @@ pub action start_over() {
 
 fn rewind(which: Level, seen: [Step], moves_kept: Size) -> Bool {
   settle()
-  @saved.change(it => it.rewind(which, seen, moves_kept))
+  saving.change(it => it.rewind(which, seen, moves_kept))
 }
 
 // A level goes on from where it was left, unless it was finished.
@@ -115,5 +112,5 @@ pub fn open_level(chosen: Level) {
   settle()
   left = @record.attempt(chosen)
   if left.game.is_finished() { _ = rewind(chosen, left.route, 0) }
-  @saved.change(it => it.level_id = chosen.id)
+  saving.change(it => it.level_id = chosen.id)
 }

@@ -1,0 +1,74 @@
+import test_tabs { BrowserTab, css, open_blank_tab, wait }
+import ./playing { choose_level, moves, open_quiet_tab, play }
+
+with test_tabs
+
+const earlier_save = `{"level_id":"wrong-way-round",`
+  + `"routes":{"wrong-way-round":[{"person":"tara","direction":"up_left"}]},`
+  + `"fewest_moves":{"first-steps":4}}`
+
+fn open_with_earlier_save(text: Str) -> BrowserTab {
+  tab = open_blank_tab()
+  tab.store(:local, "progress", text)
+  tab.visit("/")
+  tab.click("Turn sound off")
+  tab
+}
+
+// The stars of the first two pots.
+fn stars(tab: BrowserTab) -> List<Int> {
+  tab.click(css(".current button"))
+  earned = [1, 2].map(number => tab.count(css(".choice:nth-child({number}) .earned")))
+  tab.click("Close")
+  earned
+}
+
+test "the earlier version's save opens, and doesn't come back in place of what's played since" {
+  tab = open_with_earlier_save(earlier_save)
+  expect tab.is_visible("Pot 2 of 10") and moves(tab) == "1" and stars(tab) == [3, 0]
+  expect tab.texts(css("[aria-label=Lata] .load")) == ["28/100"]
+  play(tab, "lata →")
+  tab.reload()
+  expect moves(tab) == "2"
+  for _ in 0..2 { tab.click("Undo") }
+  tab.reload()
+  expect moves(tab) == "0" and stars(tab) == [3, 0]
+  expect tab.stored(:local, "progress") == earlier_save
+}
+
+test "a tab that still has the earlier version adds its stars, and replaces no game" {
+  tab = open_quiet_tab()
+  play(tab, "chotu ←→↗→→↘")
+  choose_level(tab, "Wrong Way Round")
+  play(tab, "tara ↖, lata →")
+  choose_level(tab, "First Steps")
+  tab.store(:local, "progress", earlier_save)
+  if each(false, true) { tab.reload() }
+  expect tab.is_visible("Pot 1 of 10") and stars(tab) == [3, 0]
+  choose_level(tab, "Wrong Way Round")
+  expect moves(tab) == "2"
+}
+
+test "after a crash, nothing can be played until the newest save is back" {
+  tab = open_quiet_tab()
+  play(tab, "chotu ↗")
+  stale = tab.stored(:unsent, "save")
+  play(tab, "chotu →→↘")
+  newest = tab.stored(:unsent, "save")
+  tab.store(:unsent, "save", each(stale, none))
+  tab.reload()
+  wait(4s)
+  for key in ["left", "d"] { tab.press(key) }
+  expect tab.count(css(".climber")) == 0
+  tab.store(:unsent, "save", newest)
+  expect moves(tab) == "4" and stars(tab) == [3, 0]
+}
+
+test "the page opens in the end, even if the newest save never comes back" {
+  tab = open_quiet_tab()
+  play(tab, "chotu ↗")
+  tab.store(:unsent, "save", none)
+  tab.reload()
+  wait(5s)
+  expect moves(tab) == "0"
+}
