@@ -72,3 +72,17 @@ test "the page opens in the end, even if the newest save never comes back" {
   wait(5s)
   expect moves(tab) == "0"
 }
+
+const notice = "Your saved progress couldn't be read, so you're starting afresh."
+
+test "an unreadable save is announced until a move is made, and its text is kept" {
+  damaged = earlier_save.replace("tara", "taraa")
+  tab = open_with_earlier_save(damaged)
+  expect tab.is_visible("Pot 1 of 10") and stars(tab) == [0, 0]
+  expect tab.is_visible(notice)
+  play(tab, "chotu ↗")
+  expect not tab.is_visible(notice)
+  tab.reload()
+  expect moves(tab) == "1" and not tab.is_visible(notice)
+  expect tab.stored(:local, "progress") == damaged
+}
