@@ -1,4 +1,4 @@
-import test_tabs { BrowserTab, css, open_blank_tab, wait }
+import test_tabs { BrowserTab, TabStorageArea, css, open_blank_tab, wait }
 import ./playing { choose_level, moves, open_quiet_tab, play }
 
 with test_tabs
@@ -85,4 +85,30 @@ test "an unreadable save is announced until a move is made, and its text is kept
   tab.reload()
   expect moves(tab) == "1" and not tab.is_visible(notice)
   expect tab.stored(:local, "progress") == damaged
+}
+
+// The text with each of its words misspelled in turn, and cut off after each.
+fn damaged_copies(text: Str) -> List<Text> {
+  var copies: List<Text> = [""]
+  for at in 1..text.size {
+    if text[at] == '"' and text[at - 1] is 'a'..='z' {
+      copies.push("{text.first_bytes(at)}a{text[at..].utf8_lossy()}")
+      copies.push(text.first_bytes(at))
+    }
+  }
+
+  copies
+}
+
+test "whichever save is damaged, and wherever, the stars stay or the player is told" {
+  set_time_limit(120s)
+  (area, key) = each((TabStorageArea.local, "progress"), (TabStorageArea.unsent, "save"))
+  tab = open_with_earlier_save(earlier_save)
+  if area == :unsent { play(tab, "lata →") }
+  for damaged in damaged_copies(tab.stored(area, key) else panic("nothing was saved")) {
+    tab.store(area, key, damaged)
+    tab.reload()
+    expect stars(tab) == if tab.is_visible(notice) { [0, 0] } else { [3, 0] }
+    expect tab.stored(area, key) == damaged
+  }
 }
