@@ -7,6 +7,19 @@ main { display: grid; grid-template: minmax(0, 1fr) auto / minmax(0, 1fr) }
 .picture :global(.stage) { max-height: 88dvh }
 aside { display: flex; flex-direction: column; gap: 0.75rem; padding: 0.75rem 1rem }
 
+.save-notice {
+  display: flex;
+  align-items: center;
+  gap: 0.5rem;
+  margin-bottom: 0.5rem;
+  padding: 0.3rem 0.5rem 0.3rem 0.75rem;
+  border: 1px solid var(--marigold);
+  border-radius: var(--radius);
+  background: #57401f;
+}
+
+.save-notice p { flex: 1; margin: 0 }
+
 .cheer {
   position: absolute;
   inset: 1.5% 0 auto;

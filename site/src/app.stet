@@ -23,7 +23,11 @@ view Page() {
       <SoundButton/>
       <HelpButton/>
     </header>
-    <div class="intro"><LevelPicker/><Brief/></div>
+    <div class="intro">
+      if saving.has_notice { <SaveNotice/> }
+      <LevelPicker/>
+      <Brief/>
+    </div>
     <main>
       <div class="picture">
         <Stage key={session.level.id}/>
@@ -41,6 +45,13 @@ view Page() {
     </aside>
     <dialog.ConfirmDialog/>
     <tooltips.Tooltips/>
+  </div>
+}
+
+view SaveNotice() {
+  <div class="save-notice">
+    <p role="alert">"Your saved progress couldn't be read, so you're starting afresh."</p>
+    <button class="small" on.click={saving.dismiss_notice()}>"Dismiss"</button>
   </div>
 }
 

@@ -1,17 +1,66 @@
 // What's kept in the browser, and how it takes in a save from the page's earlier version.
 import json { Json }
+import ./levels
 import ./progress { Progress }
 
 // `revision` counts the changes that have been saved. `taken_in` is the earlier version's save, as
-// it was when it was last taken in.
-pub data Save { progress: Progress, revision: Int, taken_in: Progress }
+// it was when it was last taken in. `has_notice` is true from when a save couldn't be read until the
+// player has dismissed that news or made a move.
+pub data Save { progress: Progress, revision: Int, taken_in: Progress, has_notice: Bool }
 
 pub Save is Json
 
-pub const blank = Save { progress: Progress {}, revision: 0, taken_in: Progress {} }
+pub const blank = Save { progress: Progress {}, revision: 0, taken_in: Progress {}, has_notice: false }
+
+// These two refuse an unknown field, or a best for an unknown pot, since skipping either could hide
+// a star.
+pub fn read(text: Str) -> Save? {
+  save = json.decode_saved<Save>(text) catch _ { return none }
+  if knows_each_best(save.progress) { save } else { none }
+}
+
+pub fn read_earlier(text: Str) -> Progress? {
+  progress = json.decode_saved<Progress>(text) catch _ { return none }
+  if knows_each_best(progress) { progress } else { none }
+}
+
+fn knows_each_best(progress: Progress) -> Bool {
+  progress.fewest_moves.all((id, _) => levels.all.any(level => level.id == id))
+}
+
+// The save that the player gets. Each argument is none if its text couldn't be read, and blank if
+// there's no text.
+pub fn open(stored: Save?, earlier: Progress?) -> Save {
+  // No star goes without a word.
+  claim match stored {
+    some(save) => keeps_bests(result.progress, save.progress)
+    none => result.has_notice and result.progress == Progress {}
+  }
+
+  claim if stored == blank {
+    match earlier {
+      some(progress) => keeps_bests(result.progress, progress)
+      none => result.has_notice and result.progress == Progress {}
+    }
+  }
+
+  // The notice isn't raised or dropped for any other reason.
+  claim if stored is some(save) and (save.revision != 0 or earlier is not none) {
+    result.has_notice == save.has_notice
+  }
+
+  // The earlier version's save counts as taken in, or it would stand in for the newer one.
+  var save = stored else return Save { ..blank, taken_in: earlier else Progress {}, has_notice: true }
+  match earlier {
+    some(progress) => save.take_in(progress)
+    none => if save.revision == 0 { save.has_notice = true }
+  }
+
+  save
+}
 
 // A tab that still has the earlier version may go on saving, so this can happen more than once.
-pub fn Save.take_in(edit self, earlier: Progress) {
+fn Save.take_in(edit self, earlier: Progress) {
   spec before = old @progress
 
   // Nothing newer is replaced.

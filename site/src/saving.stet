@@ -11,13 +11,27 @@ const revision_file = "revision"
 // The page opens after this long, even if the browser hasn't found the newest save.
 const longest_wait = 5s
 
-live slot = storage.slot("save", saves.blank, area: :unsent, on.outside_change: session.settle())
+// If its text can't be read, the slot copies that to "save.unread" before it saves over it.
+live slot = storage.slot(
+  "save",
+  saves.blank,
+  from_text: saves.read,
+  area: :unsent,
+  on.outside_change: session.settle(),
+)
 
 // The page's earlier version saved here. It's only ever read.
-live earlier = storage.slot("progress", Progress {}, on.outside_change: session.settle())
+live earlier_slot = storage.slot(
+  "progress",
+  Progress {},
+  from_text: saves.read_earlier,
+  on.outside_change: session.settle(),
+)
 
-live save = opened(@slot.value, @earlier.value)
+live earlier: Progress? = if @earlier_slot.is_unreadable { none } else { @earlier_slot.value }
+live save = saves.open(readable(@slot.value, @slot.is_unreadable), @earlier)
 pub live record = @save.progress
+pub live has_notice = @save.has_notice
 pub var is_loading = true
 
 // After a crash the slot opens with a stale save, and the newest comes back a moment later. A
@@ -30,7 +44,9 @@ task load {
 fn catch_up() {
   :found(file) = await Storage.get_file(revision_file) else return
   newest = (await Files.read_text(file))?.to_int() else return
-  await until @slot.value.revision >= newest
+
+  // Unreadable text has no revision to wait for, and the player is told about it.
+  await until @slot.value.revision >= newest or @slot.is_unreadable
 }
 
 action write_revision(revision: Int) {
@@ -41,11 +57,22 @@ action write_revision(revision: Int) {
 
 // Makes a change to the newest progress, and saves it.
 pub fn change<R: Owned>(make_change: pure fn(edit Progress) -> R) -> R {
-  found = @earlier.value
+  change_save(it => make_change(edit it.progress))
+}
+
+pub fn dismiss_notice() {
+  if @has_notice { change_save(it => it.has_notice = false) }
+}
+
+fn change_save<R: Owned>(make_change: pure fn(edit Save) -> R) -> R {
+  // A tab that was frozen may not have heard that the text is now unreadable.
+  @slot.read_again()
+  (is_unreadable, found) = (@slot.is_unreadable, @earlier)
   answer = @slot.change(stored => {
-    var next = opened(stored, found)
-    answer = make_change(edit next.progress)
-    if next != stored { stored = Save { ..next, revision: stored.revision + 1 } }
+    before = saves.open(readable(stored, is_unreadable), found)
+    var after = copy before
+    answer = make_change(edit after)
+    if after != before { stored = Save { ..after, revision: before.revision + 1 } }
     answer
   })
 
@@ -53,7 +80,7 @@ pub fn change<R: Owned>(make_change: pure fn(edit Progress) -> R) -> R {
   answer
 }
 
-fn opened(take save: Save, earlier: Progress) -> Save {
-  save.take_in(earlier)
-  save
+// A slot gives its default for unreadable text, or else what it has since failed to save over that.
+fn readable(value: Save, is_unreadable: Bool) -> Save? {
+  if is_unreadable and value == saves.blank { none } else { value }
 }

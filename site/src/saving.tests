@@ -7,6 +7,8 @@ const earlier_save = `{"level_id":"wrong-way-round",`
   + `"routes":{"wrong-way-round":[{"person":"tara","direction":"up_left"}]},`
   + `"fewest_moves":{"first-steps":4}}`
 
+const notice = "Your saved progress couldn't be read, so you're starting afresh."
+
 fn open_with_earlier_save(text: Str) -> BrowserTab {
   tab = open_blank_tab()
   tab.store(:local, "progress", text)
@@ -26,7 +28,7 @@ fn stars(tab: BrowserTab) -> List<Int> {
 test "the earlier version's save opens, and doesn't come back in place of what's played since" {
   tab = open_with_earlier_save(earlier_save)
   expect tab.is_visible("Pot 2 of 10") and moves(tab) == "1" and stars(tab) == [3, 0]
-  expect tab.texts(css("[aria-label=Lata] .load")) == ["28/100"]
+  expect tab.texts(css("[aria-label=Lata] .load")) == ["28/100"] and not tab.is_visible(notice)
   play(tab, "lata →")
   tab.reload()
   expect moves(tab) == "2"
@@ -73,8 +75,6 @@ test "the page opens in the end, even if the newest save never comes back" {
   expect moves(tab) == "0"
 }
 
-const notice = "Your saved progress couldn't be read, so you're starting afresh."
-
 test "an unreadable save is announced until a move is made, and its text is kept" {
   damaged = earlier_save.replace("tara", "taraa")
   tab = open_with_earlier_save(damaged)
@@ -103,12 +103,82 @@ fn damaged_copies(text: Str) -> List<Text> {
 test "whichever save is damaged, and wherever, the stars stay or the player is told" {
   set_time_limit(120s)
   (area, key) = each((TabStorageArea.local, "progress"), (TabStorageArea.unsent, "save"))
-  tab = open_with_earlier_save(earlier_save)
-  if area == :unsent { play(tab, "lata →") }
+  tab = open_with_earlier_save(earlier_save.replace(`id":"wrong-way-round`, `id":"first-steps`))
+  if area == :unsent { play(tab, "chotu ↗") }
   for damaged in damaged_copies(tab.stored(area, key) else panic("nothing was saved")) {
     tab.store(area, key, damaged)
     tab.reload()
-    expect stars(tab) == if tab.is_visible(notice) { [0, 0] } else { [3, 0] }
+    expect tab.count(css(".current .earned")) == if tab.is_visible(notice) { 0 } else { 3 }
     expect tab.stored(area, key) == damaged
   }
+}
+
+fn damage_save(tab: BrowserTab) -> Text {
+  damaged = (tab.stored(:unsent, "save") else panic("nothing was saved")).replace("tara", "taraa")
+  tab.store(:unsent, "save", damaged)
+  damaged
+}
+
+test "with nothing saved, there's no notice" { expect not open_quiet_tab().is_visible(notice) }
+
+test "the notice outlasts a refused step, another pot and a reload, until it's dismissed" {
+  is_earlier = each(true, false)
+  tab = open_with_earlier_save(if is_earlier { "nonsense" } else { earlier_save })
+  if not is_earlier {
+    play(tab, "lata →")
+    _ = damage_save(tab)
+    tab.reload()
+  }
+
+  play(tab, "ganpat ↖")
+  choose_level(tab, "Three Tiers")
+  tab.reload()
+  expect tab.is_visible(notice) and tab.is_visible("Pot 4 of 10")
+  tab.click("Dismiss")
+  expect not tab.is_visible(notice)
+  tab.reload()
+  expect not tab.is_visible(notice) and stars(tab) == [0, 0]
+}
+
+test "each unreadable save is announced and kept, and not just the first" {
+  tab = open_quiet_tab()
+  for key in ["save.unread", "save.unread.2"] {
+    play(tab, "chotu ↗→→↘")
+    tab.click("Next pot")
+    play(tab, "tara ↖")
+    damaged = damage_save(tab)
+    tab.reload()
+    expect tab.is_visible(notice) and tab.is_visible("Pot 1 of 10") and stars(tab) == [0, 0]
+    tab.click("Dismiss")
+    tab.reload()
+    expect not tab.is_visible(notice) and tab.stored(:unsent, key) == damaged
+  }
+}
+
+test "a move doesn't dismiss a notice that the player has yet to see" {
+  tab = open_quiet_tab()
+  tab.store(:unsent, "save", "nonsense", is_heard: false)
+  play(tab, "chotu ↗")
+  expect tab.is_visible(notice) and tab.stored(:unsent, "save.unread") == "nonsense"
+}
+
+test "an open tab keeps its progress if the save is damaged under it" {
+  tab = open_with_earlier_save(earlier_save)
+  play(tab, "lata →")
+  damaged = damage_save(tab)
+  play(tab, "bhima →")
+  tab.reload()
+  expect moves(tab) == "3" and stars(tab) == [3, 0] and not tab.is_visible(notice)
+  expect tab.stored(:unsent, "save.unread") == damaged
+}
+
+test "the notice goes, and the text stays, if there's no room to save" {
+  tab = open_with_earlier_save(earlier_save)
+  play(tab, "lata →")
+  damaged = damage_save(tab)
+  tab.reload()
+  tab.set_storage_full(true)
+  play(tab, "chotu ↗→")
+  expect moves(tab) == "2" and not tab.is_visible(notice)
+  expect tab.stored(:unsent, "save") == damaged
 }

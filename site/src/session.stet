@@ -51,6 +51,7 @@ pub fn move(direction: Direction) {
   }
 
   before = @game
+  saving.dismiss_notice()
   saving.change(it => it.add_step(current, step))
   react_to_step(before)
 }
