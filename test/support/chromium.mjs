@@ -60,6 +60,9 @@ class Browser {
     const { targetId } = await this.send("Target.createTarget", { url: "about:blank" })
     this.session = (await this.send("Target.attachToTarget", { targetId, flatten: true })).sessionId
     await this.resize(1280, 800)
+
+    // Nothing is then measured halfway through a move.
+    await this.send("Emulation.setEmulatedMedia", { features: [{ name: "prefers-reduced-motion", value: "reduce" }] })
     await this.send("Page.navigate", { url: `${this.origin}/pot.svg` })
     await this.until(() => location.pathname === "/pot.svg")
   }
@@ -128,6 +131,28 @@ class Browser {
 
   async press(key) {
     for (const type of ["keyDown", "keyUp"]) await this.send("Input.dispatchKeyEvent", { type, key })
+  }
+
+  async pointAt(selector) {
+    const { x, y, width, height } = await this.box(selector)
+    await this.send("Input.dispatchMouseEvent", { type: "mouseMoved", x: x + width / 2, y: y + height / 2 })
+    await this.shows(`${selector}:hover`)
+  }
+
+  box(selector) { return this.run(it => document.querySelector(it).getBoundingClientRect().toJSON(), selector) }
+
+  // The red, green and blue of each pixel that's painted in a box of the window.
+  async pixels({ x, y, width, height }) {
+    const clip = { x: Math.round(x), y: Math.round(y), width: Math.round(width), height: Math.round(height), scale: 1 }
+    const { data } = await this.send("Page.captureScreenshot", { clip })
+    const bytes = Buffer.from(await this.run(async png => {
+      const picture = await createImageBitmap(new Blob([Uint8Array.from(atob(png), it => it.charCodeAt(0))]))
+      const pen = new OffscreenCanvas(picture.width, picture.height).getContext("2d")
+      pen.drawImage(picture, 0, 0)
+      return btoa(Array.from(pen.getImageData(0, 0, picture.width, picture.height).data, it => String.fromCharCode(it)).join(""))
+    }, data), "base64")
+
+    return Array.from({ length: bytes.length / 4 }, (_, i) => [bytes[4 * i], bytes[4 * i + 1], bytes[4 * i + 2]])
   }
 
   async choosePot(number) {
