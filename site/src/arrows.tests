@@ -17,6 +17,40 @@ test "pointing at an arrow shows how the loads would shift" {
   expect tab.attribute(css(".change"), "transform") == "translate(0 -46)"
 }
 
+test "a preview is drawn on those who are aloft too" {
+  tab = open_quiet_tab()
+  choose_level(tab, "Three Tiers")
+  play(tab, "dev ↖←, kavya ↗→, chotu →↗↗")
+  tab.hover("Step right")
+  changes = tab.texts(css(".change"))
+  expect changes == ["−12", "−6", "+6", "+12"]
+
+  // These are the hips of Kavya, Yusuf, Meera and Dev.
+  expect changes.filter_map(text => tab.attribute(css(".change", text: text), "transform"))
+    == ["translate(-42 -158)", "translate(-84 -44)", "translate(84 -41)", "translate(42 -155)"]
+}
+
+fn loads(tab: BrowserTab) -> List<Int> {
+  tab.texts(css(".climber .load")).filter_map(text => text.cut('/').0.to_int())
+}
+
+test "each step of a level changes the loads by just what its preview said" {
+  set_time_limit(120s)
+  level = levels.all[each(3, 7)]
+  tab = open_quiet_tab()
+  choose_level(tab, level.title)
+  for step in level.route {
+    arrow = "Step {step.direction.words}"
+    pick(tab, step.person.title)
+    tab.hover(arrow)
+    (shown, before) = (tab.texts(css(".change")), loads(tab))
+    tab.click(arrow)
+    after = loads(tab)
+    changes = List.filled_by(after.size, i => after[i] - before[i]).filter(change => change != 0)
+    expect shown.filter_map(text => text.replace("−", "-").to_int()) == changes
+  }
+}
+
 test "tabbing to an arrow shows how the loads would shift" {
   tab = open_quiet_tab()
   for key in ["right", "e"] { tab.press(key) }
