@@ -4,13 +4,18 @@ import ./levels
 import ./progress { Progress }
 
 // `revision` counts the changes that have been saved. `taken_in` is the earlier version's save, as
-// it was when it was last taken in. `has_notice` is true from when a save couldn't be read until the
-// player has dismissed that news or made a move.
+// it was when it was last taken in. `has_notice` is true from when a save couldn't be read until
+// the player has dismissed that news or made a move.
 pub data Save { progress: Progress, revision: Int, taken_in: Progress, has_notice: Bool }
 
 pub Save is Json
 
-pub const blank = Save { progress: Progress {}, revision: 0, taken_in: Progress {}, has_notice: false }
+pub const blank = Save {
+  progress: Progress {},
+  revision: 0,
+  taken_in: Progress {},
+  has_notice: false,
+}
 
 // These two refuse an unknown field, or a best for an unknown pot, since skipping either could hide
 // a star.
@@ -50,7 +55,8 @@ pub fn open(stored: Save?, earlier: Progress?) -> Save {
   }
 
   // The earlier version's save counts as taken in, or it would stand in for the newer one.
-  var save = stored else return Save { ..blank, taken_in: earlier else Progress {}, has_notice: true }
+  var save = stored
+    else return Save { ..blank, taken_in: earlier else Progress {}, has_notice: true }
   match earlier {
     some(progress) => save.take_in(progress)
     none => if save.revision == 0 { save.has_notice = true }

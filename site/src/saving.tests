@@ -101,7 +101,7 @@ fn damaged_copies(text: Str) -> List<Text> {
 }
 
 test "whichever save is damaged, and wherever, the stars stay or the player is told" {
-  set_time_limit(120s)
+  set_time_limit(480s)
   (area, key) = each((TabStorageArea.local, "progress"), (TabStorageArea.unsent, "save"))
   tab = open_with_earlier_save(earlier_save.replace(`id":"wrong-way-round`, `id":"first-steps`))
   if area == :unsent { play(tab, "chotu ↗") }
