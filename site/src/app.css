@@ -1,13 +1,24 @@
 .page { display: grid; grid-template-columns: minmax(0, 1fr) }
-header { display: flex; align-items: center; gap: 0.15rem; padding: 0.6rem 0.6rem 0.4rem 1rem }
+
+/* On a phone, all that's needed for play fills the window, and the picture takes what's left. */
+.first-screen { display: grid; grid-template: auto auto 1fr / minmax(0, 1fr); min-height: 100svh }
+
+header { display: flex; align-items: center; gap: 0.15rem; padding: 0.2rem 0.6rem 0 1rem }
 h1 { flex: 1; margin: 0; color: var(--marigold); font-size: 1.2rem }
-.intro { padding: 0.25rem 1rem 0.75rem }
-main { display: grid; grid-template: minmax(0, 1fr) auto / minmax(0, 1fr) }
+
+.intro {
+  display: grid;
+  grid-template: "notice notice" "picker score" "brief brief" "goals goals" / minmax(0, 1fr) auto;
+  padding: 0 1rem 0.4rem;
+}
+
+main { display: grid; grid-template: minmax(min(55vw, 88svh), 1fr) auto / minmax(0, 1fr) }
 .picture { position: relative; overflow: clip }
-.picture :global(.stage) { max-height: 88dvh }
+.picture :global(.stage) { position: absolute; inset: 0 }
 aside { display: flex; flex-direction: column; gap: 0.75rem; padding: 0.75rem 1rem }
 
 .save-notice {
+  grid-area: notice;
   display: flex;
   align-items: center;
   gap: 0.5rem;
@@ -46,7 +57,10 @@ aside { display: flex; flex-direction: column; gap: 0.75rem; padding: 0.75rem 1r
     grid-template: "main header" auto "main intro" auto "main aside" minmax(0, 1fr) / minmax(0, 1fr) 23rem;
   }
 
-  main { grid-area: main }
-  .picture :global(.stage) { width: 88%; max-height: none }
+  .first-screen { display: contents }
+  header { padding-block: 0.6rem 0.4rem }
+  .intro { display: block; padding-block: 0.25rem 0.75rem }
+  main { grid-area: main; grid-template-rows: minmax(0, 1fr) auto }
+  .picture :global(.stage) { width: 88% }
   aside { overflow-y: auto; padding-top: 0 }
 }

@@ -18,28 +18,30 @@ view Page() {
   if saving.is_loading { return }
 
   <div class="page dark" on.keydown={keys.press(event)}>
-    <header>
-      <h1>"Reaching the Curd Pot"</h1>
-      <SoundButton/>
-      <HelpButton/>
-    </header>
-    <div class="intro">
-      if saving.has_notice { <SaveNotice/> }
-      <LevelPicker/>
-      <Brief/>
-    </div>
-    <main>
-      <div class="picture">
-        <Stage key={session.level.id}/>
-        <div aria-live="polite">
-          if session.cheer is some(cheer) { <strong class="cheer" key={cheer}>{cheer}</strong> }
-        </div>
-        if session.game.is_finished() { <Victory/> }
+    <div class="first-screen">
+      <header>
+        <h1>"Reaching the Curd Pot"</h1>
+        <SoundButton/>
+        <HelpButton/>
+      </header>
+      <div class="intro">
+        if saving.has_notice { <SaveNotice/> }
+        <LevelPicker/>
+        <Brief/>
+        <Scoreboard/>
       </div>
-      <Controls/>
-    </main>
+      <main>
+        <div class="picture">
+          <Stage key={session.level.id}/>
+          <div aria-live="polite">
+            if session.cheer is some(cheer) { <strong class="cheer" key={cheer}>{cheer}</strong> }
+          </div>
+          if session.game.is_finished() { <Victory/> }
+        </div>
+        <Controls/>
+      </main>
+    </div>
     <aside>
-      <Scoreboard/>
       <Roster/>
       <Legend/>
     </aside>

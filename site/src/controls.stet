@@ -1,6 +1,8 @@
 // The strip under the picture, which says what has just happened and has the buttons for play.
 import icons { Icon }
 import ./hints
+import ./game { Game }
+import ./people { Person }
 import ./session
 import ./words
 
@@ -12,6 +14,9 @@ live news = match (session.refusal, hints.hint) {
 
 pub view Controls() {
   <div class="controls" class.refused={session.refusal is not none}>
+    <p class="picked">
+      if session.selected is some(person) { <Readout game={session.game} person={person}/> }
+    </p>
     <p role="status">{@news}</p>
     <div class="buttons">
       <button disabled={session.moves == 0} on.click={session.undo()}>
@@ -26,4 +31,13 @@ pub view Controls() {
       </button>
     </div>
   </div>
+}
+
+// A belt is too small to read on a phone, so this spells out the picked climber's.
+view Readout(game: Game, person: Person) {
+  index = game.index_of(person) else return
+
+  <strong>{person.title}</strong>
+  " carries {game.loads[index]} of {person.strength} kg. "
+  "Stamina: {game.team[index].stamina} of {person.stamina}."
 }

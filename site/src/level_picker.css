@@ -16,3 +16,7 @@
 .choice:hover { background: #ffffff22 }
 .choice[aria-current="true"] { border-color: var(--marigold) }
 .total { align-self: center; margin-inline-end: auto }
+
+@media (width < 900px) {
+  .current { grid-area: picker; margin-bottom: 0.25rem }
+}

@@ -5,6 +5,7 @@ p { margin: 0 }
   display: flex;
   align-items: center;
   justify-content: space-between;
+  margin-top: 0.75rem;
   padding: 0.6rem 1rem;
   border-radius: var(--radius);
   background: #ffffff10;
@@ -17,3 +18,16 @@ dd { margin: 0; font-size: 2rem; font-weight: 700; line-height: 1.1; font-varian
 ol { margin: 0; padding: 0 }
 .goal { display: flex; align-items: center; gap: 0.4rem; margin: 0; font-size: 0.9rem }
 .done { color: #7fdca0 }
+
+/* On a phone these are cells of the page's intro, with the counts beside the choice of pot. */
+@media (width < 900px) {
+  .scoreboard { display: contents }
+  .brief { grid-area: brief }
+  h2 { margin: 0; font-size: 1.1rem }
+  p { font-size: 0.8125rem; line-height: 1.3 }
+  dl { grid-area: score; gap: 0.9rem; align-self: center }
+  dl > div { display: flex; align-items: baseline; gap: 0.3rem }
+  dd { font-size: 1.3rem }
+  ol { grid-area: goals; display: flex; flex-wrap: wrap; column-gap: 0.9rem; margin-top: 0.25rem }
+  .goal { gap: 0.25rem; font-size: 0.75rem }
+}

@@ -1,7 +1,7 @@
-.stage { position: relative; height: 100%; margin: auto; user-select: none; touch-action: manipulation }
+.stage { height: 100%; margin: auto; user-select: none; touch-action: manipulation }
 
 /* The street spills out of its SVG, to fill the box that the stage is in. */
-svg { display: block; width: 100%; height: 100%; max-height: inherit; overflow: visible }
+svg { display: block; width: 100%; height: 100%; overflow: visible }
 .backdrop { position: absolute; pointer-events: none }
 .play { position: relative; will-change: opacity }
 

@@ -1,0 +1,72 @@
+// What fits in the window, and what covers what.
+import test_tabs { BrowserTab, css, role }
+import ./levels
+import ./playing { choose_level, highlighted, moves, open_quiet_tab, pick, play }
+
+with test_tabs
+
+fn open_sized(width: Int, height: Int) -> BrowserTab {
+  tab = open_quiet_tab()
+  tab.resize(width, height)
+  tab.set_reduced_motion(true)
+  tab
+}
+
+// Whether all of each match is inside the one element that `frame` matches.
+fn is_inside(tab: BrowserTab, target: Str, frame: Str) -> Bool {
+  outer = tab.bounding_box(frame)
+  tab.bounding_boxes(target).all(
+    box => outer.x <= box.x
+      and box.x + box.width <= outer.x + outer.width
+      and outer.y <= box.y
+      and box.y + box.height <= outer.y + outer.height
+  )
+}
+
+fn expect_all_on_one_phone_screen(tab: BrowserTab) {
+  screen = tab.bounding_box(css(".first-screen"))
+  expect (screen.x, screen.y, screen.height) == (0.0, 0.0, 660.0) and screen.width <= 390.0
+  for part in [".picture", ".moves", ".par", ".controls [role=status]", ".picked"] {
+    expect is_inside(tab, css(part), css(".first-screen"))
+  }
+
+  for label in ["Undo", "Restart", "Hint"] { expect is_inside(tab, label, css(".first-screen")) }
+  for part in ["svg.play", ".climber", ".pot"] { expect is_inside(tab, css(part), css(".picture")) }
+}
+
+test "on a phone, every pot is played on one screen" {
+  set_time_limit(120s)
+  tab = open_sized(390, 660)
+  for level in levels.all {
+    choose_level(tab, level.title)
+    pick(tab, level.route[0].person.title)
+    expect_all_on_one_phone_screen(tab)
+  }
+}
+
+test "on a phone, the picked climber's figures are spelled out" {
+  tab = open_sized(390, 660)
+  choose_level(tab, "Four Tiers")
+  play(tab, "farah ↖")
+  pick(tab, "Arjun")
+  expect_all_on_one_phone_screen(tab)
+  expect tab.count(css(".climber")) == 10 and moves(tab) == "1" and tab.texts(css(".par")) == ["46"]
+  expect tab.texts(css(".picked")) == ["Arjun carries 56 of 68 kg. Stamina: 3 of 4."]
+
+  // A line of 12 px text is 14 px high.
+  expect tab.bounding_box(css(".picked strong")).height >= 14.0
+}
+
+test "on a phone, there's room for the news of a lost save and for a long refusal" {
+  set_time_limit(120s)
+  tab = open_sized(390, 660)
+  tab.store(:unsent, "save", "nonsense")
+  tab.reload()
+  play(tab, "ganpat ↖")
+  expect is_inside(tab, role(:alert), css(".first-screen"))
+  expect_all_on_one_phone_screen(tab)
+  choose_level(tab, "Uncle Omkar")
+  play(tab, "chotu ↗→→, omkar ↗, lata ←, omkar ↘, sachin ↖←, dev ↗, chotu ↗, lata ↖")
+  expect highlighted(tab) == ["Meera", "Omkar", "Lata", "Sachin"]
+  expect_all_on_one_phone_screen(tab)
+}
