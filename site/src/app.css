@@ -31,13 +31,14 @@ aside { display: flex; flex-direction: column; gap: 0.75rem; padding: 0.75rem 1r
 
 .save-notice p { flex: 1; margin: 0 }
 
+/* On a phone the pot is near the top of the picture, so this goes over the front row. */
 .cheer {
   position: absolute;
-  inset: 1.5% 0 auto;
+  inset: auto 0 2px;
   width: fit-content;
   margin: auto;
-  padding: 0.15em 0.9em;
-  border: 3px solid white;
+  padding: 0 0.9em;
+  border: 2px solid white;
   border-radius: 2em;
   background: #c81f62;
   color: white;
@@ -62,5 +63,6 @@ aside { display: flex; flex-direction: column; gap: 0.75rem; padding: 0.75rem 1r
   .intro { display: block; padding-block: 0.25rem 0.75rem }
   main { grid-area: main; grid-template-rows: minmax(0, 1fr) auto }
   .picture :global(.stage) { width: 88% }
+  .cheer { inset: 1.5% 0 auto; padding-block: 0.15em; border-width: 3px }
   aside { overflow-y: auto; padding-top: 0 }
 }

@@ -29,6 +29,7 @@ view Page() {
         <LevelPicker/>
         <Brief/>
         <Scoreboard/>
+        if session.game.is_finished() { <Victory/> }
       </div>
       <main>
         <div class="picture">
@@ -36,7 +37,6 @@ view Page() {
           <div aria-live="polite">
             if session.cheer is some(cheer) { <strong class="cheer" key={cheer}>{cheer}</strong> }
           </div>
-          if session.game.is_finished() { <Victory/> }
         </div>
         <Controls/>
       </main>

@@ -70,3 +70,37 @@ test "on a phone, there's room for the news of a lost save and for a long refusa
   expect highlighted(tab) == ["Meera", "Omkar", "Lata", "Sachin"]
   expect_all_on_one_phone_screen(tab)
 }
+
+fn overlaps(tab: BrowserTab, one: Str, others: Str) -> Bool {
+  box = tab.bounding_box(css(one))
+  tab.bounding_boxes(css(others)).any(other => box.overlaps(other))
+}
+
+test "the result covers neither the broken pot nor the team" {
+  set_time_limit(120s)
+  (width, height) = each((1280, 800), (390, 660))
+  tab = open_sized(width, height)
+  choose_level(tab, "The Cow Won't Move")
+  play(tab, "meera ↗, yusuf ←, nisha ↖, ganpat →, meera ←←, nisha ↙, meera ←, nisha ←, meera ↙")
+  expect tab.texts(css(".victory h2")) == ["All down in 10 moves!"]
+  expect tab.is_visible(role(:img, "The pot, broken"))
+  expect not overlaps(tab, ".victory", ".pot, .climber, .picture")
+  card = tab.bounding_box(css(".victory"))
+  expect card.y >= 0.0 and card.y + card.height <= F64(height)
+  if width == 390 { expect_all_on_one_phone_screen(tab) }
+}
+
+test "on a phone, no cheer covers the pot or the team" {
+  set_time_limit(240s)
+  level = levels.all[each(0, 3, 7)]
+  tab = open_sized(390, 660)
+  choose_level(tab, level.title)
+  for step in level.route {
+    pick(tab, step.person.title)
+    tab.click("Step {step.direction.words}")
+    if tab.is_visible(css(".cheer")) { expect not overlaps(tab, ".cheer", ".pot, .climber") }
+    if tab.is_visible(role(:img, "The pot, broken")) { break }
+  }
+
+  expect tab.texts(css(".cheer")) == ["Govinda ala re!"]
+}

@@ -1,4 +1,4 @@
-.pot { transition: translate 0.3s; pointer-events: none }
+.pot, .splash { transition: translate 0.3s; pointer-events: none }
 .string { fill: none; stroke: #a9702f; stroke-width: 2.5; transition: d 0.3s }
 .marigolds { fill: none; stroke: #ff7a1a; stroke-width: 13; stroke-linecap: round; stroke-dasharray: 0 11 }
 .yellow { stroke: #ffd23f; stroke-dasharray: 0 33 }

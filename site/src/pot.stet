@@ -23,6 +23,7 @@ pub view HangingPot(game: Game) {
     <path class="curd" d="M-14 -23 q14 -14 28 0"/>
     <rect class="clay" x="-18" y="-25" width="36" height="7" rx="3.5"/>
   </g>
+  if game.is_pot_broken { <g class="splash" style.translate="{x}px {y}px"><Splash/></g> }
 }
 
 view Belly() {
@@ -32,13 +33,17 @@ view Belly() {
   <path class="paint dotted" d="M-17 -9 q17 7 35 0 M-14 16 q14 6 29 0"/>
 }
 
-// What's left of the pot, and the curd, shards and petals that fly out of it.
+// What's left of the pot.
 view Wreck() {
   <path
     class="curd"
     d="M-16 -12 v18 a4 4 0 0 0 8 0 v-6 h4 v18 a4 4 0 0 0 8 0 v-18 h4 v3 a4 4 0 0 0 8 0 v-15"
   />
   <path class="clay" d="M-13 -20 q-9 6 -12 15 l9 -3 l6 7 l8 -8 l8 7 l7 -7 l12 4 q-3 -9 -12 -15"/>
+}
+
+// The curd, shards and petals that fly out of the pot.
+view Splash() {
   for i in 0..60 {
     <g class="falling" style.animation-duration="{1400 + scatter(i, 1200)}ms">
       <g transform="rotate({i * 6}) scale({F64(5 + scatter(i + 3, 12)) / 10.0})">

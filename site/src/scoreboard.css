@@ -23,6 +23,7 @@ ol { margin: 0; padding: 0 }
 @media (width < 900px) {
   .scoreboard { display: contents }
   .brief { grid-area: brief }
+  .brief:has(~ :global(.victory)) { display: none }
   h2 { margin: 0; font-size: 1.1rem }
   p { font-size: 0.8125rem; line-height: 1.3 }
   dl { grid-area: score; gap: 0.9rem; align-self: center }
