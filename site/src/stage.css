@@ -12,6 +12,10 @@ svg { display: block; width: 100%; height: 100%; overflow: visible }
 
 .outline { fill: #ffffff2b; stroke: #ffffffb0; stroke-width: 2; stroke-dasharray: 2 7; stroke-linecap: round }
 
+.foothold { fill: #2a9d8f; stroke: #fff3dc; stroke-width: 2.5 }
+.lane-end rect { fill: #ffd23f; stroke: #241540; stroke-width: 2 }
+.lane-end path { stroke: #241540; stroke-width: 14; stroke-dasharray: 12 }
+
 .climber { cursor: pointer; outline: none; -webkit-tap-highlight-color: transparent }
 .climber { transition: translate 0.3s ease-out }
 

@@ -1,4 +1,4 @@
-import test_tabs { css, role }
+import test_tabs { BrowserTab, css, role }
 import ./playing { choose_level, highlighted, news, open_quiet_tab, pick, play }
 
 with test_tabs
@@ -12,6 +12,23 @@ test "each teammate wears their name and their weight" {
 test "the pot hangs between Ganpat and Lata" {
   tab = open_quiet_tab()
   expect tab.attribute(role(:img, "The pot of curd"), "style") == "translate: 42px -289px;"
+}
+
+// For each foothold that's marked, from left to right, whether someone is drawn on it.
+fn footholds_in_use(tab: BrowserTab) -> List<Bool> {
+  team = tab.bounding_boxes(css(".climber .body"))
+  tab.bounding_boxes(css(".foothold")).map(mat => team.any(body => body.overlaps(mat)))
+}
+
+test "the ground's footholds are marked, between the lane's two ends" {
+  tab = open_quiet_tab()
+  expect footholds_in_use(tab) == [false, true, true, true, false]
+  (mats, ends) = (tab.bounding_boxes(css(".foothold")), tab.bounding_boxes(css(".lane-end")))
+  expect ends.size == 2 and ends[0].x < mats[0].x and mats[4].x + mats[4].width < ends[1].x
+
+  // There's no foothold under the cow.
+  choose_level(tab, "The Cow Won't Move")
+  expect footholds_in_use(tab) == [false, true, true, true, true]
 }
 
 test "a climber is offered just the free footholds that have something under them" {
