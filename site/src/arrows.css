@@ -1,6 +1,5 @@
 .arrow { cursor: pointer; outline: none; -webkit-tap-highlight-color: transparent }
 .reach { fill: transparent }
-:focus-visible > .reach { stroke: #241540; stroke-width: 2.5 }
 .disc { fill: #ffd23f; stroke: white; stroke-width: 3; filter: drop-shadow(0 2px 2px #0006); transition: scale 0.12s }
 .arrow path { fill: none; stroke: #3b1d12; stroke-width: 3.5; stroke-linecap: round; stroke-linejoin: round }
 .arrow:hover .disc { scale: 1.15 }

@@ -5,7 +5,7 @@ import ./lane { Direction }
 import ./layout { hip_y, x_of, y_of }
 import ./people { Person }
 import ./session
-import ./svg_button { SvgButton }
+import ./svg_button { FocusRing, SvgButton }
 
 // An arrow may appear right under the mouse, so a press has to travel this many pixels to be a
 // drag.
@@ -81,6 +81,7 @@ view Arrow(game: Game, step: Step, edit latest: Direction?) {
     <circle class="reach" r="36"/>
     <circle class="disc" r="19"/>
     <path d="M-8 0 H8 M1 -7 L8 0 L1 7" transform="rotate({degrees_of(step.direction)})"/>
+    <FocusRing top={-36} width={72} height={72} radius={36}/>
   </SvgButton>
   if @latest == step.direction and @pointed_at_move == session.moves {
     <Preview game={game} step={step}/>

@@ -31,7 +31,9 @@ fn expect_all_on_one_phone_screen(tab: BrowserTab) {
   }
 
   for label in ["Undo", "Restart", "Hint"] { expect is_inside(tab, label, css(".first-screen")) }
-  for part in ["svg.play", ".foothold", ".lane-end", ".climber", ".pot"] { expect is_inside(tab, css(part), css(".picture")) }
+  for part in ["svg.play", ".foothold", ".lane-end", ".climber", ".pot"] {
+    expect is_inside(tab, css(part), css(".picture"))
+  }
 }
 
 test "on a phone, every pot is played on one screen" {

@@ -23,7 +23,9 @@ pub view HangingPot(game: Game) {
     <path class="curd" d="M-14 -23 q14 -14 28 0"/>
     <rect class="clay" x="-18" y="-25" width="36" height="7" rx="3.5"/>
   </g>
-  if game.is_pot_broken { <g class="splash" style.translate="{x}px {y}px"><Splash/></g> }
+  if game.is_pot_broken {
+    <g class="splash" style.translate="{x}px {y}px"><Splash/></g>
+  }
 }
 
 view Belly() {

@@ -23,7 +23,6 @@ svg { display: block; width: 100%; height: 100%; overflow: visible }
 .climber:hover .figure { filter: url(#pointed-at) }
 .climber[aria-pressed="true"] .figure { filter: url(#picked) }
 .climber.harmed .figure { filter: url(#harmed); animation: shake 0.12s 4 }
-:focus-visible > .reach { stroke: #241540; stroke-width: 2.5; rx: 10px }
 
 .outcry { pointer-events: none }
 .outcry path { fill: #c51624; stroke: white; stroke-width: 1.5 }

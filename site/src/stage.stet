@@ -10,7 +10,7 @@ import ./pot { HangingPot }
 import ./safety { Harm }
 import ./session
 import ./street { Cow, Street }
-import ./svg_button { SvgButton }
+import ./svg_button { FocusRing, SvgButton }
 import ./words
 
 // The street is an SVG of its own, so that it isn't painted again whenever a climber moves.
@@ -116,6 +116,7 @@ view Teammate(game: Game, index: Int) {
     <g transform="translate(0 {hip_y(person) - 16})">
       <Gauge climber={climber} load={game.loads[index]}/>
     </g>
+    <FocusRing top={-height - 40} width={80} height={height + 46} radius={14}/>
   </SvgButton>
 }
 

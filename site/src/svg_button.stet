@@ -17,3 +17,13 @@ pub view SvgButton(children: view(), on.press, ...g) {
     children()
   </g>
 }
+
+// The last child of an SvgButton, which shows while that has the keyboard's focus. It's white on a
+// dark edge, so that one or the other stands out from any background.
+pub view FocusRing(top: Int, width: Int, height: Int, radius: Int) {
+  <g class="focus-ring">
+    for is_edge in [true, false] {
+      <rect class.edge={is_edge} x={-width / 2} y={top} width={width} height={height} rx={radius}/>
+    }
+  </g>
+}
