@@ -49,6 +49,11 @@ pub fn open(stored: Save?, earlier: Progress?) -> Save {
     }
   }
 
+  // Nor does a game.
+  claim if stored is some(save) {
+    every id, route in save.progress.routes { result.progress.routes.get(id) == route }
+  }
+
   // The notice isn't raised or dropped for any other reason.
   claim if stored is some(save) and (save.revision != 0 or earlier is not none) {
     result.has_notice == save.has_notice
