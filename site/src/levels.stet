@@ -6,7 +6,7 @@ import ./people { Person }
 pub type Sky = morning | noon | evening | night
 
 // `id` names the level in saved games. `route` is a shortest way to finish it, as pars.tests
-// checks.
+// checks. On a pot of the player's own it's the shortest that's known, and a draft has none.
 pub data Level {
   key id: Text,
   title: Text,
@@ -16,11 +16,14 @@ pub data Level {
   pot: Spot,
   cow: Int? = none,
   route: List<Step>,
+  is_own: Bool = false,
 }
 
 pub fn Level.lane(self) -> Lane { Lane { width: @lineup.size, pot: @pot, cow: @cow } }
 
 pub fn Level.start(self) -> Game { Game(@lane(), @lineup) }
+
+pub fn Level.is_draft(self) -> Bool { @route.is_empty() }
 
 pub fn Level.par(self) -> Int { @route.size }
 

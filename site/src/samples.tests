@@ -1,0 +1,25 @@
+// Pots for the tests.
+import ./designs { Design, Place, Setup }
+import ./people { Person }
+
+// Reads places such as "raju cow empty".
+pub fn read_places(text: Str) -> List<Place> {
+  text.split(' ').list().map(name => match name {
+    "empty" => Place.empty
+    "cow" => Place.cow
+    else => Place.person(Person.from_name(name) else panic("nobody has that name"))
+  })
+}
+
+// The base begins on place `first`, counting from 1.
+pub fn design(places: Str, tiers: Int, first: Int, title: Str = "Our Lane") -> Design {
+  Design {
+    title,
+    sky: :morning,
+    setup: Setup { places: read_places(places), tiers, base: first - 1 },
+  }
+}
+
+pub const our_lane = design("raju yusuf meera empty", 2, 2)
+pub const six_moves = "raju ↗, meera →←, raju →→↘"
+pub const four_moves = "raju ↗→→↘"
