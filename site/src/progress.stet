@@ -15,7 +15,49 @@ pub Progress is Json
 
 pub data Attempt { game: Game, route: List<Step> }
 
-// Plays the saved steps from the start of the level, up to the first one that's refused.
+fn after_step(game: Game, step: Step) -> Game? {
+  var next = copy game
+  if next.step(step) is none { next } else { none }
+}
+
+// The game after these steps, or none if the rules refuse one of them.
+pub spec fn played(start: Game, steps: [Step]) -> Game? {
+  last = steps.last() else return start
+  after_step(try played(start, steps[..steps.size - 1]), last)
+}
+
+proof fn stays_refused(start: Game, steps: [Step], count: Size) {
+  require count <= steps.size and played(start, steps[..count]) is none
+  decreases steps.size - count
+  claim played(start, steps) is none
+
+  if count < steps.size { stays_refused(start, steps, count + 1) }
+}
+
+// Plays the steps from the start of the level, up to the first one that's refused.
+pub fn replay(level: Level, steps: [Step]) -> Attempt {
+  claim result.route.is_prefix_of(steps)
+  claim played(level.start(), result.route) == result.game
+  claim result.route == steps or played(level.start(), steps) is none
+  claim result.game.lane == level.lane()
+  claim if result.route.is_empty() { result.game == level.start() }
+  claim if steps.get(result.route.size) is some(next) { not result.game.allows(next) }
+
+  var attempt = Attempt { game: level.start(), route: [] }
+  for i, step in steps {
+    invariant attempt.route == steps[..i] and played(level.start(), steps[..i]) == attempt.game
+
+    if attempt.game.step(step) is not none {
+      proof stays_refused(level.start(), steps, i + 1)
+      break
+    }
+
+    attempt.route.push(step)
+  }
+
+  attempt
+}
+
 pub fn Progress.attempt(self, level: Level) -> Attempt {
   spec saved = @routes.get(level.id) else []
   claim result.route.is_prefix_of(saved)
@@ -23,17 +65,10 @@ pub fn Progress.attempt(self, level: Level) -> Attempt {
   claim if result.route.is_empty() { result.game == level.start() }
   claim if saved.get(result.route.size) is some(next) { not result.game.allows(next) }
 
-  var attempt = Attempt { game: level.start(), route: [] }
-  steps = @routes.get(level.id) else return attempt
-  for step in steps {
-    if attempt.game.step(step) is not none { break }
-    attempt.route.push(step)
-  }
-
-  attempt
+  replay(level, @routes.get(level.id) else [])
 }
 
-spec fn finishes(game: Game, step: Step) -> Bool {
+pub spec fn finishes(game: Game, step: Step) -> Bool {
   var next = game
   next.step(step) is none and next.is_finished()
 }

@@ -23,3 +23,6 @@ pub fn design(places: Str, tiers: Int, first: Int, title: Str = "Our Lane") -> D
 pub const our_lane = design("raju yusuf meera empty", 2, 2)
 pub const six_moves = "raju ↗, meera →←, raju →→↘"
 pub const four_moves = "raju ↗→→↘"
+
+// A finish of Our Lane that takes an even number of moves, from four up.
+pub fn slow_route(moves: Int) -> Text { "meera {"→←".repeat((moves - 4) / 2)}, {four_moves}" }
