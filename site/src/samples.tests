@@ -1,6 +1,8 @@
 // Pots for the tests.
 import ./designs { Design, Place, Setup }
+import ./levels { read_route }
 import ./people { Person }
+import ./pots { Pot }
 
 // Reads places such as "raju cow empty".
 pub fn read_places(text: Str) -> List<Place> {
@@ -25,4 +27,18 @@ pub const six_moves = "raju ↗, meera →←, raju →→↘"
 pub const four_moves = "raju ↗→→↘"
 
 // A finish of Our Lane that takes an even number of moves, from four up.
-pub fn slow_route(moves: Int) -> Text { "meera {"→←".repeat((moves - 4) / 2)}, {four_moves}" }
+pub fn slow_route(moves: Int) -> Text { "meera →←, ".repeat((moves - 4) / 2) + four_moves }
+
+// A different sound design for each number below 54. Each has Our Lane at its left end.
+pub fn numbered(number: Int) -> Design {
+  last = ["bhima", "ganpat", "lata", "omkar", "arjun", "farah", "sachin", "kavya", "cow"][number / 6]
+  design("raju yusuf meera empty{" empty".repeat(number % 6)} {last}", 2, 2, title: "Pot {number}")
+}
+
+// A pot as a link carries it.
+pub fn with_par(chosen: Design, route: Str) -> Pot {
+  if chosen.flaw() is not none { panic("the design is flawed") }
+  var pot = Pot.draft(chosen)
+  pot.offer(read_route(route))
+  pot
+}
