@@ -42,3 +42,7 @@ pub fn with_par(chosen: Design, route: Str) -> Pot {
   pot.offer(read_route(route))
   pot
 }
+
+// Our Lane's links with par 6 and par 4, as addresses.
+pub const link_a = "/#pot=1.T3VyIExhbmU.morning.2.1.rym0.r9m6m4r6r6r3"
+pub const link_b = "/#pot=1.T3VyIExhbmU.morning.2.1.rym0.r9r6r6r3"
