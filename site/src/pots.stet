@@ -1,4 +1,5 @@
 // A pot of the player's own, with its par and its game.
+import ./codes
 import ./designs { Design }
 import ./game { Step }
 import ./levels { Level }
@@ -105,4 +106,28 @@ pub fn Pot.rewind(edit self, seen: [Step], moves: Size) -> Bool {
   steps.truncate(moves)
   @steps = steps
   true
+}
+
+// Steps are saved in code, since all the pots are written out at each move.
+pub data SavedPot { design: Design, route: Text, steps: Text, best: Int?, stars: Int }
+
+pub Pot is StandIn {
+  fn stand_in(self) -> SavedPot {
+    (route, steps) = (codes.write_steps(@route), codes.write_steps(@steps))
+    SavedPot { design: @design, route, steps, best: @best, stars: @stars }
+  }
+
+  // A saved par is believed no more than a link's is.
+  fn from_stand_in(take saved: SavedPot) -> Pot? {
+    if saved.design.flaw() is not none { return none }
+    route = try codes.read_steps(saved.route)
+    var pot = Pot.draft(saved.design)
+    pot.offer(route)
+    has_stars = saved.best is not none and not route.is_empty()
+    if pot.route != route or not 0 <= saved.stars <= 3 or (saved.stars > 0) != has_stars {
+      return none
+    }
+
+    Pot { ..pot, steps: try codes.read_steps(saved.steps), best: saved.best, stars: saved.stars }
+  }
 }

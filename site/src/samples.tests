@@ -46,3 +46,12 @@ pub fn with_par(chosen: Design, route: Str) -> Pot {
 // Our Lane's links with par 6 and par 4, as addresses.
 pub const link_a = "/#pot=1.T3VyIExhbmU.morning.2.1.rym0.r9m6m4r6r6r3"
 pub const link_b = "/#pot=1.T3VyIExhbmU.morning.2.1.rym0.r9r6r6r3"
+
+// Our Lane as it's saved, with par 4, best 6 and three stars, and a game of one move.
+pub const saved_pot = `{"design":{"title":"Our Lane","sky":"morning","setup":{"places":[`
+  + `{"person":"raju"},{"person":"yusuf"},{"person":"meera"},"empty"],"tiers":2,"base":1}},`
+  + `"route":"r9r6r6r3","steps":"r9","best":6,"stars":3}`
+
+pub fn saved_shelf(pots: Str) -> Text {
+  `{"shelf":{"pots":[` + pots + `]},"revision":1,"has_notice":false}`
+}

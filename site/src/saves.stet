@@ -2,6 +2,7 @@
 import json { Json }
 import ./levels
 import ./progress { Progress }
+import ./shelf { Shelf }
 
 // `revision` counts the changes that have been saved. `taken_in` is the earlier version's save, as
 // it was when it was last taken in. `has_notice` is true from when a save couldn't be read until
@@ -108,4 +109,26 @@ fn Save.take_in(edit self, earlier: Progress) {
 
 spec fn keeps_bests(now: Progress, then: Progress) -> Bool {
   every id, best in then.fewest_moves { now.fewest_moves.get(id) is some(kept) and kept <= best }
+}
+
+// The player's own pots are saved apart from the rest. A tab that was opened before there was a
+// maker would find a Save with pots in it unreadable, and would save over it.
+pub data ShelfSave { shelf: Shelf, revision: Int, has_notice: Bool }
+
+pub ShelfSave is Json
+
+pub const blank_shelf = ShelfSave { shelf: shelf.empty, revision: 0, has_notice: false }
+
+pub fn read_shelf(text: Str) -> ShelfSave? {
+  json.decode_saved<ShelfSave>(text) catch _ { return none }
+}
+
+// `stored` is none if its text couldn't be read.
+pub fn open_shelf(stored: ShelfSave?) -> ShelfSave {
+  claim match stored {
+    some(save) => result == save
+    none => result.has_notice and result.shelf.pots.is_empty()
+  }
+
+  stored else ShelfSave { ..blank_shelf, has_notice: true }
 }

@@ -1,4 +1,5 @@
 // The player's own pots. Each is named by its setup, and holds its own game, best and stars.
+import json { Json }
 import ./designs { Design, Setup }
 import ./game { Step }
 import ./pots { Pot }
@@ -6,13 +7,16 @@ import ./pots { Pot }
 pub const most_pots = 50
 
 // The oldest comes first.
-pub type Shelf { pub readonly pots: List<Pot> = [] }
+pub type Shelf { pub readonly pots: List<Pot> }
   claim @pots.size <= 50
+  // allow(slow-guard): a reader has refused more than 50 pots by now.
   claim every i in 0..@pots.size {
     every j in 0..i { @pots[j].design.setup != @pots[i].design.setup }
   }
 
-pub const empty = Shelf {}
+pub Shelf is Json
+
+pub const empty = Shelf { pots: [] }
 
 pub fn Shelf.index_of(self, setup: Setup) -> Size? {
   claim match result {

@@ -109,11 +109,12 @@ fn row_of(pot: Pot) -> Row {
   }
 }
 
-test "the shelf agrees with a plain list" (actions: List<Action>) {
+test "the shelf agrees with a plain list, through a save at each turn" (actions: List<Action>) {
   var shelf = empty, rows = List<Row>()
   for action in actions {
     act_on_shelf(edit shelf, action)
     act_on_rows(edit rows, action)
+    expect json.decode_saved<Shelf>(json.encode(shelf)) == shelf
     expect shelf.pots.map(row_of) == rows
   }
 }
