@@ -15,6 +15,9 @@
   --font-heading: Rockwell, Georgia, "DejaVu Serif", serif;
 }
 
+/* A player's title keeps its spaces, and may be one long word. */
+.pot-title { white-space: pre-wrap; overflow-wrap: anywhere }
+
 @media (prefers-reduced-motion: reduce) {
   * { animation: none !important; transition: none !important }
 }

@@ -17,8 +17,9 @@ main { display: grid; grid-template: minmax(min(55vw, 88svh), 1fr) auto / minmax
 .picture :global(.stage) { position: absolute; inset: 0 }
 aside { display: flex; flex-direction: column; gap: 0.75rem; padding: 0.75rem 1rem }
 
-.save-notice {
-  grid-area: notice;
+.notices { grid-area: notice }
+
+.notice {
   display: flex;
   align-items: center;
   gap: 0.5rem;
@@ -29,7 +30,7 @@ aside { display: flex; flex-direction: column; gap: 0.75rem; padding: 0.75rem 1r
   background: #57401f;
 }
 
-.save-notice p { flex: 1; margin: 0 }
+.notice p { flex: 1; margin: 0 }
 
 /* On a phone the pot is near the top of the picture, so this goes over the front row. */
 .cheer {

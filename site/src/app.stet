@@ -25,7 +25,7 @@ view Page() {
         <HelpButton/>
       </header>
       <div class="intro">
-        if saving.has_notice { <SaveNotice/> }
+        <Notices/>
         <LevelPicker/>
         <Brief/>
         <Scoreboard/>
@@ -50,10 +50,24 @@ view Page() {
   </div>
 }
 
-view SaveNotice() {
-  <div class="save-notice">
-    <p role="alert">"Your saved progress couldn't be read, so you're starting afresh."</p>
-    <button class="small" on.click={saving.dismiss_notice()}>"Dismiss"</button>
+view Notices() {
+  <div class="notices">
+    if saving.has_notice or saving.has_shelf_notice {
+      <Notice on.dismiss={saving.dismiss_notice()}>
+        match (saving.has_notice, saving.has_shelf_notice) {
+          (true, false) => "Your saved progress couldn't be read, so you're starting afresh."
+          (false, _) => "Your own pots couldn't be read, so that list is starting afresh."
+          else => "Your saved progress and your own pots couldn't be read, so you're starting afresh."
+        }
+      </Notice>
+    }
+  </div>
+}
+
+view Notice(children: view(), on.dismiss) {
+  <div class="notice">
+    <p role="alert">children()</p>
+    <button class="small" on.click={on.dismiss()}>"Dismiss"</button>
   </div>
 }
 

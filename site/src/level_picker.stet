@@ -2,6 +2,7 @@
 import icons { Icon }
 import widgets/dialog
 import ./levels { Level }
+import ./saving
 import ./session
 import ./victory { Stars }
 
@@ -9,12 +10,24 @@ pub view LevelPicker() {
   var is_open = false
   live stars = levels.all.sum(level => session.record.stars(level))
 
+  fn open(level: Level) {
+    @is_open = false
+    session.open_level(level)
+  }
+
   <div class="current">
     <button class="small" aria-haspopup="dialog" on.click={@is_open = true}>
-      "Pot {session.level_index + 1} of {levels.all.size}"
+      match session.own_index {
+        some(index) => "Your pot {index + 1}"
+        none => "Pot {session.level_index + 1} of {levels.all.size}"
+      }
       <Icon name={icons.chevron_down}/>
     </button>
-    <Stars count={session.record.stars(session.level)}/>
+    if session.level.is_draft() {
+      <span class="badge">"Draft"</span>
+    } else {
+      <Stars count={session.stars}/>
+    }
   </div>
   if @is_open {
     <dialog.Dialog aria-label="Choose a pot" on.close={@is_open = false}>
@@ -22,15 +35,29 @@ pub view LevelPicker() {
       <div class="choices">
         for index, level in levels.all {
           <Choice
-            number={index + 1}
+            label="{index + 1}. {level.title}"
             level={level}
-            on.pick={
-              @is_open = false
-              session.open_level(level)
-            }
+            best={session.record.fewest_moves.get(level.id)}
+            stars={session.record.stars(level)}
+            on.pick={open(level)}
           />
         }
       </div>
+      <section class="own" aria-label="Your pots">
+        <header><h3>"Your pots"</h3></header>
+        for pot in saving.own.pots key pot.design.setup.id() {
+          level = pot.level()
+          <div class="own-pot">
+            <Choice
+              label={level.title}
+              level={level}
+              best={pot.best}
+              stars={pot.stars}
+              on.pick={open(level)}
+            />
+          </div>
+        }
+      </section>
       <footer>
         <span class="total muted">"{@stars} of {3 * levels.all.size} stars"</span>
         <button on.click={@is_open = false}>"Close"</button>
@@ -39,13 +66,14 @@ pub view LevelPicker() {
   }
 }
 
-view Choice(number: Int, level: Level, on.pick) {
+view Choice(label: Str, level: Level, best: Int?, stars: Int, on.pick) {
   <button class="plain choice" aria-current={level.id == session.level.id} on.click={on.pick()}>
-    <strong>"{number}. {level.title}"</strong>
+    <strong class="pot-title">{label}</strong>
     <small class="muted">
-      "{level.lane().tier_count()} tiers, par {level.par()}"
-      if session.record.fewest_moves.get(level.id) is some(best) { ", best {best}" }
+      "{level.lane().tier_count()} tiers, "
+      if level.is_draft() { "Draft" } else { "par {level.par()}" }
+      if best is some(moves) { ", best {moves}" }
     </small>
-    <Stars count={session.record.stars(level)}/>
+    if not level.is_draft() { <Stars count={stars}/> }
   </button>
 }

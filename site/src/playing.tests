@@ -31,3 +31,22 @@ pub fn open_quiet_tab(browser: Str = "tab") -> BrowserTab {
   if tab.is_visible("Turn sound off") { tab.click("Turn sound off") }
   tab
 }
+
+pub fn par(tab: BrowserTab) -> Text { tab.texts(css(".par")).join("") }
+
+pub fn title(tab: BrowserTab) -> Text { tab.texts(css(".brief h2")).join("") }
+
+pub fn open_list(tab: BrowserTab) { tab.click(css(".current button")) }
+
+// Each row of "Your pots", as in "Our Lane: 2 tiers, par 4, best 6 ★★".
+pub fn your_pots(tab: BrowserTab) -> List<Text> {
+  open_list(tab)
+  (titles, figures) = (tab.texts(css(".own-pot strong")), tab.texts(css(".own-pot small")))
+  rows = List.filled_by(titles.size, i => {
+    stars = tab.count(css(".own-pot:nth-of-type({i + 1}) .earned"))
+    Text("{titles[i]}: {figures[i]} {"★".repeat(stars)}".trim())
+  })
+
+  tab.click("Close")
+  rows
+}

@@ -2,11 +2,13 @@
 import browser
 import storage
 import ./progress { Progress }
-import ./saves { Save }
+import ./saves { Save, ShelfSave }
 import ./session
+import ./shelf { Shelf }
 
-// This file holds the save's revision. Unlike the save, it's read straight from the disk.
+// These files hold the saves' revisions. Unlike the saves, they're read straight from the disk.
 const revision_file = "revision"
+const shelf_revision_file = "shelf-revision"
 
 // The page opens after this long, even if the browser hasn't found the newest save.
 const longest_wait = 5s
@@ -20,6 +22,14 @@ live slot = storage.slot(
   on.outside_change: session.settle(),
 )
 
+live shelf_slot = storage.slot(
+  "shelf",
+  saves.blank_shelf,
+  from_text: saves.read_shelf,
+  area: :unsent,
+  on.outside_change: session.settle(),
+)
+
 // The page's earlier version saved here. It's only ever read.
 live earlier_slot = storage.slot(
   "progress",
@@ -29,9 +39,14 @@ live earlier_slot = storage.slot(
 )
 
 live earlier: Progress? = if @earlier_slot.is_unreadable { none } else { @earlier_slot.value }
-live save = saves.open(readable(@slot.value, @slot.is_unreadable), @earlier)
+live save = saves.open(readable(@slot.value, saves.blank, @slot.is_unreadable), @earlier)
 pub live record = @save.progress
 pub live has_notice = @save.has_notice
+live shelf_save = saves.open_shelf(
+  readable(@shelf_slot.value, saves.blank_shelf, @shelf_slot.is_unreadable)
+)
+pub live own = @shelf_save.shelf
+pub live has_shelf_notice = @shelf_save.has_notice
 pub var is_loading = true
 
 // After a crash the slot opens with a stale save, and the newest comes back a moment later. A
@@ -42,17 +57,24 @@ task load {
 }
 
 fn catch_up() {
-  :found(file) = await Storage.get_file(revision_file) else return
-  newest = (await Files.read_text(file))?.to_int() else return
+  newest = await read_revision(revision_file)
+  newest_shelf = await read_revision(shelf_revision_file)
 
   // Unreadable text has no revision to wait for, and the player is told about it.
   await until @slot.value.revision >= newest or @slot.is_unreadable
+  await until @shelf_slot.value.revision >= newest_shelf or @shelf_slot.is_unreadable
 }
 
-action write_revision(revision: Int) {
+// With no revision on the disk, there's nothing to wait for.
+fn read_revision(name: Str) -> Int {
+  :found(file) = await Storage.get_file(name) else return 0
+  (await Files.read_text(file))?.to_int() else 0
+}
+
+action write_revision(name: Text, revision: Int) {
   overlap if running
 
-  _ = await Storage.set_file(revision_file, File(["{revision}"], revision_file))
+  _ = await Storage.set_file(name, File(["{revision}"], name))
 }
 
 // Makes a change to the newest progress, and saves it.
@@ -60,8 +82,13 @@ pub fn change<R: Owned>(make_change: pure fn(edit Progress) -> R) -> R {
   change_save(it => make_change(edit it.progress))
 }
 
+pub fn change_shelf<R: Owned>(make_change: pure fn(edit Shelf) -> R) -> R {
+  change_shelf_save(it => make_change(edit it.shelf))
+}
+
 pub fn dismiss_notice() {
   if @has_notice { change_save(it => it.has_notice = false) }
+  if @has_shelf_notice { change_shelf_save(it => it.has_notice = false) }
 }
 
 fn change_save<R: Owned>(make_change: pure fn(edit Save) -> R) -> R {
@@ -69,18 +96,33 @@ fn change_save<R: Owned>(make_change: pure fn(edit Save) -> R) -> R {
   @slot.read_again()
   (is_unreadable, found) = (@slot.is_unreadable, @earlier)
   answer = @slot.change(stored => {
-    before = saves.open(readable(stored, is_unreadable), found)
+    before = saves.open(readable(stored, saves.blank, is_unreadable), found)
     var after = copy before
     answer = make_change(edit after)
     if after != before { stored = Save { ..after, revision: before.revision + 1 } }
     answer
   })
 
-  if not @slot.has_failed { write_revision(@slot.value.revision) }
+  if not @slot.has_failed { write_revision(revision_file, @slot.value.revision) }
+  answer
+}
+
+fn change_shelf_save<R: Owned>(make_change: pure fn(edit ShelfSave) -> R) -> R {
+  @shelf_slot.read_again()
+  is_unreadable = @shelf_slot.is_unreadable
+  answer = @shelf_slot.change(stored => {
+    before = saves.open_shelf(readable(stored, saves.blank_shelf, is_unreadable))
+    var after = copy before
+    answer = make_change(edit after)
+    if after != before { stored = ShelfSave { ..after, revision: before.revision + 1 } }
+    answer
+  })
+
+  if not @shelf_slot.has_failed { write_revision(shelf_revision_file, @shelf_slot.value.revision) }
   answer
 }
 
 // A slot gives its default for unreadable text, or else what it has since failed to save over that.
-fn readable(value: Save, is_unreadable: Bool) -> Save? {
-  if is_unreadable and value == saves.blank { none } else { value }
+fn readable<T: Equal + Copy>(value: T, blank: T, is_unreadable: Bool) -> T? {
+  if is_unreadable and value == blank { none } else { value }
 }

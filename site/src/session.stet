@@ -1,11 +1,14 @@
 // The state of play, and what the player can do to it.
 import widgets/dialog
 import ./cheers { cheer_for }
+import ./designs { Design }
 import ./drums
 import ./game { Game, Refusal, Step }
 import ./lane { Direction }
 import ./levels { Level }
 import ./people { Person }
+import ./pots { Pot }
+import ./progress { Attempt, replay }
 import ./safety { Harm }
 import ./saving
 import ./words
@@ -22,13 +25,30 @@ pub var refusal: Refusal? = none
 pub var cheer: Text? = none
 
 pub live record = saving.record
+
+// One of the ten shows unless one of the player's own does, and the first if that has been deleted.
 pub live level_index = levels.all.find_where(it => it.id == @record.level_id) else 0
-pub live level = levels.all[@level_index]
-live attempt = @record.attempt(@level)
+pub live own_index = saving.own.pots.find_where(it => it.design.setup.id() == @record.level_id)
+live own_pot: Pot? = if @own_index is some(i) { saving.own.pots[i] } else { none }
+pub live level = @own_pot?.level() else levels.all[@level_index]
+
+pub live best: Int? = if @own_pot is some(pot) {
+  pot.best
+} else {
+  @record.fewest_moves.get(@level.id)
+}
+
+pub live stars = @own_pot?.stars else @record.stars(@level)
+live attempt = attempt_at(@level)
 pub live game = @attempt.game
 pub live route = @attempt.route
 pub live moves = @route.size
 pub live harms: List<Harm> = if @refusal is some(:unsafe(named)) { named } else { [] }
+
+fn attempt_at(which: Level) -> Attempt {
+  if not which.is_own { return @record.attempt(which) }
+  saving.own.get(Design.of(which).setup)?.attempt() else replay(which, [])
+}
 
 pub fn select(person: Person?) {
   @selected = person
@@ -52,7 +72,12 @@ pub fn move(direction: Direction) {
 
   before = @game
   saving.dismiss_notice()
-  saving.change(it => it.add_step(current, step))
+  if current.is_own {
+    saving.change_shelf(it => it.add_step(Design.of(current).setup, step))
+  } else {
+    saving.change(it => it.add_step(current, step))
+  }
+
   react_to_step(before)
 }
 
@@ -92,7 +117,7 @@ pub action start_over() {
   // While the question is up, another tab may change the level, or play on in this one.
   asked_about = @level
   loop {
-    seen = @record.attempt(asked_about)
+    seen = attempt_at(asked_about)
     if seen.route.size > few_moves and not seen.game.is_finished() {
       detail = "Your {seen.route.size} moves will be lost."
       is_sure = await dialog.confirm("Start this pot again?", detail: detail, accept: "Start again")
@@ -105,13 +130,17 @@ pub action start_over() {
 
 fn rewind(which: Level, seen: [Step], moves_kept: Size) -> Bool {
   settle()
-  saving.change(it => it.rewind(which, seen, moves_kept))
+  if which.is_own {
+    saving.change_shelf(it => it.rewind(Design.of(which).setup, seen, moves_kept))
+  } else {
+    saving.change(it => it.rewind(which, seen, moves_kept))
+  }
 }
 
 // A level goes on from where it was left, unless it was finished.
 pub fn open_level(chosen: Level) {
   settle()
-  left = @record.attempt(chosen)
+  left = attempt_at(chosen)
   if left.game.is_finished() { _ = rewind(chosen, left.route, 0) }
   saving.change(it => it.level_id = chosen.id)
 }

@@ -1,4 +1,5 @@
 // The card that comes up when a level is finished.
+import ./pots
 import ./session
 
 pub view Stars(count: Int) {
@@ -8,14 +9,19 @@ pub view Stars(count: Int) {
 }
 
 pub view Victory() {
-  live stars = session.level.stars_for(session.moves)
-  live best = session.record.fewest_moves.get(session.level.id) else session.moves
+  live best = session.best else session.moves
+  live deserved = session.level.stars_for(session.moves)
+
+  // The best game keeps the stars that it earned, even if the par has fallen since.
+  live stars = if session.moves == @best { session.stars } else { @deserved }
 
   <section class="victory" aria-label="Result">
-    <Stars count={@stars}/>
+    if not session.level.is_draft() { <Stars count={@stars}/> }
     <h2>"All down in {session.moves} moves!"</h2>
     <p>
       match @stars {
+        _ if session.level.is_draft() => "Do it in {pots.longest_par} or fewer to set a par."
+        _ if @stars > @deserved => "Par is now {session.level.par()}, and your stars stay."
         3 => "That's par. Govinda ala re!"
         2 => "Do it in {session.level.par()} for three stars."
         else => "Do it in {session.level.two_star_moves()} for two stars."
@@ -24,11 +30,15 @@ pub view Victory() {
     </p>
     <div class="buttons">
       <button on.click={session.start_over()}>"Play again"</button>
-      if session.record.next_level(session.level_index) is some(next) {
-        <button class="primary" autofocus on.click={session.open_level(next)}>"Next pot"</button>
-      } else {
-        <strong>"You've broken every pot!"</strong>
-      }
+      if not session.level.is_own { <Onward/> }
     </div>
   </section>
+}
+
+view Onward() {
+  if session.record.next_level(session.level_index) is some(next) {
+    <button class="primary" autofocus on.click={session.open_level(next)}>"Next pot"</button>
+  } else {
+    <strong>"You've broken every pot!"</strong>
+  }
 }
