@@ -17,7 +17,7 @@
 .choice[aria-current="true"] { border-color: var(--marigold) }
 .own { display: grid; grid-template-columns: minmax(0, 1fr); gap: 0.5rem; margin-top: 1rem }
 .own header { display: flex; align-items: center; justify-content: space-between }
-h3 { margin: 0 }
+h3, p { margin: 0 }
 .own-pot { display: flex; align-items: center; gap: 0.4rem }
 .own-pot .choice { flex: 1; min-width: 0 }
 .total { align-self: center; margin-inline-end: auto }

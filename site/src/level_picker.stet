@@ -1,18 +1,26 @@
 // The button that says which pot this is, and the list of them all that it opens.
 import icons { Icon }
 import widgets/dialog
+import ./designs { Design }
 import ./levels { Level }
+import ./maker { Maker }
 import ./saving
 import ./session
 import ./victory { Stars }
 
 pub view LevelPicker() {
   var is_open = false
+  var making: Design? = none
   live stars = levels.all.sum(level => session.record.stars(level))
 
   fn open(level: Level) {
     @is_open = false
     session.open_level(level)
+  }
+
+  fn make(start: Design) {
+    @is_open = false
+    @making = start
   }
 
   <div class="current">
@@ -44,7 +52,13 @@ pub view LevelPicker() {
         }
       </div>
       <section class="own" aria-label="Your pots">
-        <header><h3>"Your pots"</h3></header>
+        <header>
+          <h3>"Your pots"</h3>
+          <button class="primary" on.click={make(Design.of(session.level))}>"Make a pot"</button>
+        </header>
+        if saving.own.pots.is_empty() {
+          <p class="muted">"Choose a team, show that it can be done, and challenge a friend."</p>
+        }
         for pot in saving.own.pots key pot.design.setup.id() {
           level = pot.level()
           <div class="own-pot">
@@ -64,6 +78,7 @@ pub view LevelPicker() {
       </footer>
     </dialog.Dialog>
   }
+  if @making is some(start) { <Maker start={start} on.close={@making = none}/> }
 }
 
 view Choice(label: Str, level: Level, best: Int?, stars: Int, on.pick) {

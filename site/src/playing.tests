@@ -1,5 +1,6 @@
 // Helpers for the page tests.
 import test_tabs { BrowserTab, css, open_tab, role }
+import ./designs { Design }
 import ./levels { read_route }
 
 pub fn pick(tab: BrowserTab, name: Str) { tab.click(role(:button, name)) }
@@ -50,3 +51,24 @@ pub fn your_pots(tab: BrowserTab) -> List<Text> {
   tab.click("Close")
   rows
 }
+
+pub fn open_maker(tab: BrowserTab) {
+  open_list(tab)
+  tab.click("Make a pot")
+}
+
+pub fn fill_in(tab: BrowserTab, design: Design) {
+  tab.type("Title", design.title)
+  tab.type("Places", "{design.setup.places.size}")
+  tab.type("Tiers", "{design.setup.tiers}")
+  tab.type("Base", "{design.setup.base}")
+  for i, place in design.setup.places { tab.type("Place {i + 1}", place.name()) }
+}
+
+pub fn hang(tab: BrowserTab, design: Design) {
+  open_maker(tab)
+  fill_in(tab, design)
+  tab.click("Hang it")
+}
+
+pub fn team(tab: BrowserTab) -> List<Text> { tab.texts(css(".climber .name")) }

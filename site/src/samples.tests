@@ -1,8 +1,10 @@
 // Pots for the tests.
+import json
 import ./designs { Design, Place, Setup }
 import ./levels { read_route }
 import ./people { Person }
 import ./pots { Pot }
+import ./saves
 
 // Reads places such as "raju cow empty".
 pub fn read_places(text: Str) -> List<Place> {
@@ -54,4 +56,10 @@ pub const saved_pot = `{"design":{"title":"Our Lane","sky":"morning","setup":{"p
 
 pub fn saved_shelf(pots: Str) -> Text {
   `{"shelf":{"pots":[` + pots + `]},"revision":1,"has_notice":false}`
+}
+
+pub fn full_shelf() -> Text {
+  var save = saves.blank_shelf
+  for number in 0..50 { _ = save.shelf.receive(with_par(numbered(number), four_moves)) }
+  json.encode(save)
 }

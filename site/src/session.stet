@@ -1,7 +1,7 @@
 // The state of play, and what the player can do to it.
 import widgets/dialog
 import ./cheers { cheer_for }
-import ./designs { Design }
+import ./designs { Design, Setup }
 import ./drums
 import ./game { Game, Refusal, Step }
 import ./lane { Direction }
@@ -143,4 +143,10 @@ pub fn open_level(chosen: Level) {
   left = attempt_at(chosen)
   if left.game.is_finished() { _ = rewind(chosen, left.route, 0) }
   saving.change(it => it.level_id = chosen.id)
+}
+
+// A pot that has been hung or received opens as it was left, even if it was finished.
+pub fn open_own(setup: Setup) {
+  settle()
+  saving.change(it => it.level_id = setup.id())
 }

@@ -14,7 +14,7 @@ fn saved_draft(steps: Str = "") -> Text {
   )
 }
 
-fn open_own(pot: Str) -> BrowserTab {
+fn open_saved(pot: Str) -> BrowserTab {
   tab = open_quiet_tab()
   tab.store(:unsent, "shelf", saved_shelf(pot))
   choose_level(tab, "Our Lane")
@@ -22,7 +22,7 @@ fn open_own(pot: Str) -> BrowserTab {
 }
 
 test "a draft has no par or stars until it's finished, and those don't count toward the 30" {
-  tab = open_own(saved_draft())
+  tab = open_saved(saved_draft())
   expect par(tab) == "–" and tab.is_visible("Draft") and tab.count(css(".stars")) == 0
   expect your_pots(tab) == ["Our Lane: 2 tiers, Draft"]
   play(tab, six_moves)
@@ -38,14 +38,14 @@ test "a draft has no par or stars until it's finished, and those don't count tow
 }
 
 test "a finish of over 500 moves leaves a draft a draft, and the result says why" {
-  tab = open_own(saved_draft("{"m6m4".repeat(249)}r9r6r6"))
+  tab = open_saved(saved_draft("{"m6m4".repeat(249)}r9r6r6"))
   play(tab, "raju ↘")
   expect tab.texts(css(".victory p")) == ["Do it in 500 or fewer to set a par."]
   expect tab.count(css(".stars")) == 0 and your_pots(tab) == ["Our Lane: 2 tiers, Draft, best 502"]
 }
 
 test "the result keeps the best game's stars after the par has fallen, but not a worse game's" {
-  tab = open_own(saved_pot)
+  tab = open_saved(saved_pot)
   play(tab, "meera →←, raju →→↘")
   expect tab.texts(css(".victory p")) == ["Par is now 4, and your stars stay."]
   expect tab.count(css(".victory .earned")) == 3
@@ -55,7 +55,7 @@ test "the result keeps the best game's stars after the par has fallen, but not a
 }
 
 test "two tabs play the same game on a pot of the player's own" {
-  (first, second) = (open_own(saved_draft()), open_quiet_tab())
+  (first, second) = (open_saved(saved_draft()), open_quiet_tab())
   play(first, "raju ↗")
   play(second, "raju →")
   first.click("Undo")
@@ -65,14 +65,14 @@ test "two tabs play the same game on a pot of the player's own" {
 }
 
 test "a tab that has missed a shorter finish doesn't put the old par back" {
-  tab = open_own(saved_draft())
+  tab = open_saved(saved_draft())
   tab.store(:unsent, "shelf", saved_shelf(saved_pot.replace(`"r9",`, `"",`)), is_heard: false)
   play(tab, six_moves)
   expect par(tab) == "4"
 }
 
 test "after a crash, nothing can be played until the newest pots are back" {
-  tab = open_own(saved_draft())
+  tab = open_saved(saved_draft())
   stale = tab.stored(:unsent, "shelf")
   play(tab, four_moves)
   newest = tab.stored(:unsent, "shelf")
@@ -100,7 +100,7 @@ test "unreadable pots are announced until that's dismissed or a move is made, an
 }
 
 test "an open tab keeps its pots if they're damaged under it" {
-  tab = open_own(saved_pot)
+  tab = open_saved(saved_pot)
   tab.store(:unsent, "shelf", "nonsense")
   play(tab, "raju →")
   tab.reload()

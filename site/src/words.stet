@@ -1,8 +1,10 @@
 // What the page says about a game.
 import ./cheers { Cheer }
+import ./designs { Flaw, Place, Setup }
 import ./game { Game, Refusal }
 import ./people { Person }
 import ./safety { Harm }
+import ./shelf
 
 pub fn explain(refusal: Refusal) -> Text {
   match refusal {
@@ -68,5 +70,27 @@ pub fn chant(cheer: Cheer) -> Text {
     :tiers(2) => "Two tiers! Shabash!"
     :tiers(_) => "Three tiers! Wah, wah!"
     :pot => "Govinda ala re!"
+  }
+}
+
+pub fn explain_flaw(flaw: Flaw, setup: Setup) -> Text {
+  match flaw {
+    :bad_title => "The title needs 1 to {designs.longest_title} characters."
+    :bad_size => "A pot needs 3 to 10 places, and two to four tiers."
+    :twice(person) => "{person.title} can't stand in two places."
+    :two_cows => "There's only one cow."
+    :base_outside => "The base has to be inside the lane, which has {setup.places.size} places."
+    :base_on_cow => "The base can't stand on the cow."
+    :too_few(needed) => "A pyramid of {setup.tiers} tiers takes at least {needed} people."
+  }
+}
+
+pub const no_room = "You have {shelf.most_pots} pots, which is the most. Delete one to make room."
+
+pub fn describe_place(place: Place) -> Text {
+  match place {
+    :empty => "Empty"
+    :cow => "The cow"
+    :person(it) => "{it.title}: {it.weight} kg, strength {it.strength}, stamina {it.stamina}"
   }
 }

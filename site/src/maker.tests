@@ -1,0 +1,114 @@
+import test_tabs { BrowserTab, css, role }
+import ./playing {
+  choose_level, fill_in, hang, moves, open_list, open_maker, open_quiet_tab, par, pick, play, team,
+  title, your_pots,
+}
+import ./samples { design, full_shelf, numbered, our_lane, six_moves }
+
+with test_tabs
+
+fn shown_places(tab: BrowserTab) -> Text {
+  List.filled_by(tab.count(css(".place")), i => tab.value("Place {i + 1}")).join(" ")
+}
+
+fn reason(tab: BrowserTab) -> Text { tab.texts(css(".maker [role=alert]")).join("") }
+
+test "the maker opens on a copy of the pot's starting lineup, and Cancel changes nothing" {
+  tab = open_quiet_tab()
+  choose_level(tab, "The Cow Won't Move")
+  play(tab, "meera ↗, yusuf ←")
+  saved = tab.stored(:unsent, "save")
+  open_maker(tab)
+  expect shown_places(tab) == "empty ganpat nisha cow meera yusuf"
+  expect ["Title", "Sky", "Tiers", "Base"].map(field => tab.value(field))
+    == ["The Cow Won't Move", "morning", "2", "1"]
+  expect tab.count(css("option", text: "Ganpat: 84 kg, strength 112, stamina 7")) == 6
+  fill_in(tab, our_lane)
+  if each(false, true) { tab.click("Cancel") } else { tab.press("escape") }
+  expect not tab.is_visible("Hang it") and your_pots(tab) == [] and moves(tab) == "2"
+  expect tab.stored(:unsent, "save") == saved and tab.stored(:unsent, "shelf") is none
+}
+
+test "a copy of one of the ten is a separate pot" {
+  tab = open_quiet_tab()
+  play(tab, "chotu ↗→")
+  open_maker(tab)
+  tab.type("Sky", "Night")
+  tab.click("Hang it")
+  expect tab.is_visible("Your pot 1") and moves(tab) == "0" and tab.count(css(".stage.night")) == 1
+  play(tab, "chotu ↗→→↘")
+  expect your_pots(tab) == ["First Steps: 2 tiers, par 4, best 4 ★★★"]
+  choose_level(tab, "1. First Steps")
+  expect moves(tab) == "2" and tab.count(css(".current .earned")) == 0
+}
+
+test "a refusal gives its reason and keeps the work, and a title is shown as it was typed" {
+  set_time_limit(120s)
+  tab = open_quiet_tab()
+  open_maker(tab)
+  for (refused, expected) in [
+    (design("raju yusuf meera empty", 3, 1), "A pyramid of 3 tiers takes at least 6 people."),
+    (design("raju yusuf meera cow", 2, 3), "The base can't stand on the cow."),
+    (Design { ..our_lane, title: "   " }, "The title needs 1 to 30 characters."),
+    (Design { ..our_lane, title: "W".repeat(31) }, "The title needs 1 to 30 characters."),
+    (design("raju yusuf meera raju", 2, 2), "Raju can't stand in two places."),
+    (design("cow yusuf meera raju cow", 2, 2), "There's only one cow."),
+  ] {
+    fill_in(tab, refused)
+    expect reason(tab) == ""
+    tab.click("Hang it")
+    expect reason(tab) == expected and tab.value("Title") == refused.title
+    expect shown_places(tab) == refused.setup.places.map(place => place.name()).join(" ")
+    expect tab.stored(:unsent, "shelf") is none
+  }
+
+  fill_in(tab, design("raju yusuf meera cow", 2, 2, title: "<b>Ganesh & Co</b>"))
+  tab.click("Hang it")
+  expect title(tab) == "<b>Ganesh & Co</b>"
+    and tab.is_visible(role(:img, "A cow, lying in the lane"))
+  expect your_pots(tab) == ["<b>Ganesh & Co</b>: 2 tiers, Draft"]
+}
+
+test "a lane that's cut short leaves its base outside, and gets its places back if it grows" {
+  tab = open_quiet_tab()
+  open_maker(tab)
+  tab.type("Places", "3")
+  tab.click("Hang it")
+  expect reason(tab) == "The base has to be inside the lane, which has 3 places."
+  tab.type("Places", "4")
+  tab.click("Hang it")
+  expect team(tab) == ["Chotu", "Ganpat", "Lata"]
+}
+
+test "hanging a pot that's already there opens that one, with its title, sky and game" {
+  tab = open_quiet_tab()
+  hang(tab, our_lane)
+  play(tab, six_moves)
+  choose_level(tab, "Four Tiers")
+  hang(tab, Design { ..our_lane, title: "Other" })
+  expect title(tab) == "Our Lane" and moves(tab) == "6" and tab.count(css(".stage.morning")) == 1
+  expect your_pots(tab) == ["Our Lane: 2 tiers, par 6, best 6 ★★★"]
+}
+
+test "the keys of play do nothing in the maker, and Enter hangs the pot" {
+  tab = open_quiet_tab()
+  pick(tab, "Chotu")
+  open_maker(tab)
+  expect tab.is_focused("Title")
+  for key in ["e", "a", "h", "h"] { tab.press(key) }
+  tab.press_in("Place 1", "e")
+  expect moves(tab) == "0"
+  tab.press_in("Title", "enter")
+  expect tab.is_visible("Your pot 1") and tab.is_focused(css(".current button"))
+}
+
+test "at 50 pots a new one is refused, and the work is kept" {
+  tab = open_quiet_tab()
+  tab.store(:unsent, "shelf", full_shelf())
+  hang(tab, our_lane)
+  expect reason(tab) == "You have 50 pots, which is the most. Delete one to make room."
+  expect shown_places(tab) == "raju yusuf meera empty"
+  fill_in(tab, numbered(7))
+  tab.click("Hang it")
+  expect tab.is_visible("Your pot 8")
+}
