@@ -5,6 +5,7 @@ import ./levels { Sky }
 import ./people { Person }
 import ./saving
 import ./session
+import ./stage { Sketch }
 import ./words
 
 const every_place: List<Place> = [Place.empty, Place.cow] + Person.all.map(it => Place.person(it))
@@ -47,6 +48,7 @@ pub view Maker(start: Design, edited: Setup? = none, on.close) {
   <dialog.AlertDialog class="maker" aria-label={@heading} on.close={on.close()}>
     <form on.submit={hang()} on.input={@refusal = none}>
       <h2>{@heading}</h2>
+      <div class="preview"><Sketch design={@design}/></div>
       <div class="fields">
         <label class="title">"Title" <input autocomplete="off" value={edit @title}/></label>
         <label>

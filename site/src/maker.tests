@@ -112,3 +112,24 @@ test "at 50 pots a new one is refused, and the work is kept" {
   tab.click("Hang it")
   expect tab.is_visible("Your pot 8")
 }
+
+// `x` is measured from the middle of the lane.
+fn is_drawn_at(tab: BrowserTab, x: Int, selector: Str) -> Bool {
+  tab.count(css(`.sketch [transform="translate(` + "{x}" + ` 0)"] ` + selector)) == 1
+}
+
+test "the lane is drawn as it changes, even while the maker would refuse it" {
+  tab = open_quiet_tab()
+  open_maker(tab)
+  expect tab.texts(css(".sketch .name")) == ["Chotu", "Ganpat", "Lata"]
+  outline = tab.attribute(css(".sketch .outline"), "d")
+  fill_in(tab, design("cow raju raju empty cow dev", 3, 2))
+  tab.type("Sky", "Evening")
+  expect tab.texts(css(".sketch .name")) == ["Raju", "Raju", "Dev"]
+  expect tab.texts(css(".sketch .weight")) == ["36", "36", "44"]
+  expect tab.texts(css(".place-number")) == ["1", "2", "3", "4", "5", "6"]
+  expect is_drawn_at(tab, -210, ".cow") and is_drawn_at(tab, 126, ".cow")
+  expect is_drawn_at(tab, 210, ".name") and not is_drawn_at(tab, 42, ".name")
+  expect tab.attribute(css(".sketch .outline"), "d") != outline
+  expect tab.count(css(".sketch.evening")) == 1 and tab.count(css(".stage.morning")) == 1
+}

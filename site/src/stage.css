@@ -16,6 +16,8 @@ svg { display: block; width: 100%; height: 100%; overflow: visible }
 .lane-end rect { fill: #ffd23f; stroke: #241540; stroke-width: 2 }
 .lane-end path { stroke: #241540; stroke-width: 14; stroke-dasharray: 12 }
 
+.place-number { fill: white; font-size: 42px; font-weight: 700; text-anchor: middle }
+
 .climber { cursor: pointer; outline: none; -webkit-tap-highlight-color: transparent }
 .climber { transition: translate 0.3s ease-out }
 

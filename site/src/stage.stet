@@ -1,11 +1,13 @@
 // The picture in which the game is played.
 import ./arrows { Arrows, grab }
 import ./crowd { FrontRow }
+import ./designs { Design }
 import ./figure { Figure }
 import ./game { Game }
 import ./gauges { Gauge, GroundLoads }
 import ./lane { Lane, Spot }
 import ./layout { half_column, half_length, hip_y, rope_y, shoulder_height, view_box, x_of, y_of }
+import ./people { Person }
 import ./pot { HangingPot }
 import ./safety { Harm }
 import ./session
@@ -28,7 +30,7 @@ pub view Stage() {
       preserveAspectRatio="xMidYMax"
       aria-hidden="true"
     >
-      <Street lane={@lane}/>
+      <Street lane={@lane} sky_id="sky"/>
       if not session.game.is_pot_broken { <PyramidOutline lane={@lane}/> }
       <LaneMarks lane={@lane}/>
       <FrontRow/>
@@ -44,6 +46,34 @@ pub view Stage() {
     </svg>
   </div>
 }
+
+// The lane of a design that's being made. That may be one that no game could start from, such as
+// with someone in it twice, so the pot and each person are drawn from a game of their own.
+pub view Sketch(design: Design) {
+  live lane = design.level([]).lane()
+
+  <svg
+    class="sketch {design.sky.name}"
+    viewBox={view_box(@lane)}
+    preserveAspectRatio="xMidYMax"
+    role="img"
+    aria-label="The lane so far"
+  >
+    <Street lane={@lane} sky_id="sketch-sky"/>
+    <PyramidOutline lane={@lane}/>
+    <LaneMarks lane={@lane}/>
+    <HangingPot game={Game(@lane, [])}/>
+    for column, place in design.setup.places key column {
+      <g transform="translate({x_of(@lane, Spot { tier: 0, column })} 0)">
+        if place == :cow { <Cow/> }
+        if place is :person(person) { <Figure game={alone(person)} index={0}/> }
+        <text class="place-number" y="62">"{column + 1}"</text>
+      </g>
+    }
+  </svg>
+}
+
+fn alone(person: Person) -> Game { Game(Lane { width: 1, pot: Spot { tier: 1, column: 0 } }, [person]) }
 
 view Foreground(game: Game) {
   <Highlights/>

@@ -8,14 +8,15 @@ import ./scatter { festive_color, scatter }
 const reach = 2000
 const storey_height = 118
 
-pub view Street(lane: Lane) {
+// Each street on the page needs its own `sky_id`, or they would all share the first one's sky.
+pub view Street(lane: Lane, sky_id: Literal) {
   <defs>
-    <linearGradient id="sky" gradientUnits="userSpaceOnUse" x1="0" x2="0" y1={top_y(lane)} y2="0">
+    <linearGradient id={sky_id} gradientUnits="userSpaceOnUse" x1="0" x2="0" y1={top_y(lane)} y2="0">
       <stop class="sky-top" offset="0"/>
       <stop class="sky-bottom" offset="1"/>
     </linearGradient>
   </defs>
-  <rect x={-reach} y={-reach} width={2 * reach} height={reach} fill="url(#sky)"/>
+  <rect x={-reach} y={-reach} width={2 * reach} height={reach} fill="url(#{sky_id})"/>
   <Heavens lane={lane}/>
   <Skyline height={-top_y(lane) / 2}/>
   <rect class="road" x={-reach} width={2 * reach} height={reach}/>
