@@ -17,6 +17,7 @@
 
 /* A player's title keeps its spaces, and may be one long word. */
 .pot-title { white-space: pre-wrap; overflow-wrap: anywhere }
+dialog.confirm { overflow-wrap: anywhere }
 
 @media (prefers-reduced-motion: reduce) {
   * { animation: none !important; transition: none !important }

@@ -8,8 +8,8 @@ import ./words
 
 live news = match (session.refusal, hints.hint) {
   (some(refusal), _) => words.explain(refusal)
-  (none, some(hint)) => hints.describe(hint)
-  (none, none) => words.advice(session.game, session.selected)
+  (none, some(hint)) => hints.describe(hint, session.moves)
+  (none, none) => words.advice(session.game, session.moves, session.selected)
 }
 
 pub view Controls() {

@@ -15,7 +15,7 @@
 
 .choice:hover { background: #ffffff22 }
 .choice[aria-current="true"] { border-color: var(--marigold) }
-.own { display: grid; grid-template-columns: minmax(0, 1fr); gap: 0.5rem; margin-top: 1rem }
+.own { display: grid; grid-template-columns: minmax(0, 1fr); gap: 0.5rem; margin-top: 1rem; outline: none }
 .own header { display: flex; align-items: center; justify-content: space-between }
 h3, p { margin: 0 }
 .own-pot { display: flex; align-items: center; gap: 0.4rem }

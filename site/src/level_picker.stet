@@ -1,9 +1,10 @@
 // The button that says which pot this is, and the list of them all that it opens.
 import icons { Icon }
 import widgets/dialog
-import ./designs { Design }
+import ./designs { Design, Setup }
 import ./levels { Level }
 import ./maker { Maker }
+import ./pots { Pot }
 import ./saving
 import ./session
 import ./victory { Stars }
@@ -11,6 +12,7 @@ import ./victory { Stars }
 pub view LevelPicker() {
   var is_open = false
   var making: Design? = none
+  var edited: Setup? = none
   live stars = levels.all.sum(level => session.record.stars(level))
 
   fn open(level: Level) {
@@ -18,9 +20,10 @@ pub view LevelPicker() {
     session.open_level(level)
   }
 
-  fn make(start: Design) {
+  fn make(start: Design, draft: Setup? = none) {
     @is_open = false
     @making = start
+    @edited = draft
   }
 
   <div class="current">
@@ -51,7 +54,7 @@ pub view LevelPicker() {
           />
         }
       </div>
-      <section class="own" aria-label="Your pots">
+      <section class="own" aria-label="Your pots" tabindex="-1">
         <header>
           <h3>"Your pots"</h3>
           <button class="primary" on.click={make(Design.of(session.level))}>"Make a pot"</button>
@@ -60,16 +63,11 @@ pub view LevelPicker() {
           <p class="muted">"Choose a team, show that it can be done, and challenge a friend."</p>
         }
         for pot in saving.own.pots key pot.design.setup.id() {
-          level = pot.level()
-          <div class="own-pot">
-            <Choice
-              label={level.title}
-              level={level}
-              best={pot.best}
-              stars={pot.stars}
-              on.pick={open(level)}
-            />
-          </div>
+          <OwnPot
+            pot={pot}
+            on.pick={open(pot.level())}
+            on.edit={make(pot.design, draft: pot.design.setup)}
+          />
         }
       </section>
       <footer>
@@ -78,7 +76,21 @@ pub view LevelPicker() {
       </footer>
     </dialog.Dialog>
   }
-  if @making is some(start) { <Maker start={start} on.close={@making = none}/> }
+  if @making is some(start) { <Maker start={start} edited={@edited} on.close={@making = none}/> }
+}
+
+view OwnPot(pot: Pot, on.pick, on.edit) {
+  level = pot.level()
+
+  <div class="own-pot">
+    <Choice label={level.title} level={level} best={pot.best} stars={pot.stars} on.pick={on.pick()}/>
+    if pot.is_draft() {
+      <button class="small" aria-label="Edit {level.title}" on.click={on.edit()}>"Edit"</button>
+    }
+    <button class="small" aria-label="Delete {level.title}" on.click={session.delete(level)}>
+      "Delete"
+    </button>
+  </div>
 }
 
 view Choice(label: Str, level: Level, best: Int?, stars: Int, on.pick) {

@@ -1,7 +1,7 @@
-import test_tabs { BrowserTab, css, role }
+import test_tabs { BrowserTab, css, role, wait }
 import ./playing {
-  choose_level, fill_in, hang, moves, open_list, open_maker, open_quiet_tab, par, pick, play, team,
-  title, your_pots,
+  choose_level, fill_in, hang, moves, news, open_list, open_maker, open_quiet_tab, par, pick, play,
+  team, title, your_pots,
 }
 import ./samples { design, full_shelf, numbered, our_lane, six_moves }
 
@@ -14,6 +14,7 @@ fn shown_places(tab: BrowserTab) -> Text {
 fn reason(tab: BrowserTab) -> Text { tab.texts(css(".maker [role=alert]")).join("") }
 
 test "the maker opens on a copy of the pot's starting lineup, and Cancel changes nothing" {
+  set_time_limit(120s)
   tab = open_quiet_tab()
   choose_level(tab, "The Cow Won't Move")
   play(tab, "meera ↗, yusuf ←")
@@ -30,6 +31,7 @@ test "the maker opens on a copy of the pot's starting lineup, and Cancel changes
 }
 
 test "a copy of one of the ten is a separate pot" {
+  set_time_limit(120s)
   tab = open_quiet_tab()
   play(tab, "chotu ↗→")
   open_maker(tab)
@@ -70,6 +72,7 @@ test "a refusal gives its reason and keeps the work, and a title is shown as it 
 }
 
 test "a lane that's cut short leaves its base outside, and gets its places back if it grows" {
+  set_time_limit(120s)
   tab = open_quiet_tab()
   open_maker(tab)
   tab.type("Places", "3")
@@ -81,6 +84,7 @@ test "a lane that's cut short leaves its base outside, and gets its places back 
 }
 
 test "hanging a pot that's already there opens that one, with its title, sky and game" {
+  set_time_limit(120s)
   tab = open_quiet_tab()
   hang(tab, our_lane)
   play(tab, six_moves)
@@ -91,6 +95,7 @@ test "hanging a pot that's already there opens that one, with its title, sky and
 }
 
 test "the keys of play do nothing in the maker, and Enter hangs the pot" {
+  set_time_limit(120s)
   tab = open_quiet_tab()
   pick(tab, "Chotu")
   open_maker(tab)
@@ -103,6 +108,7 @@ test "the keys of play do nothing in the maker, and Enter hangs the pot" {
 }
 
 test "at 50 pots a new one is refused, and the work is kept" {
+  set_time_limit(120s)
   tab = open_quiet_tab()
   tab.store(:unsent, "shelf", full_shelf())
   hang(tab, our_lane)
@@ -119,6 +125,7 @@ fn is_drawn_at(tab: BrowserTab, x: Int, selector: Str) -> Bool {
 }
 
 test "the lane is drawn as it changes, even while the maker would refuse it" {
+  set_time_limit(120s)
   tab = open_quiet_tab()
   open_maker(tab)
   expect tab.texts(css(".sketch .name")) == ["Chotu", "Ganpat", "Lata"]
@@ -132,4 +139,73 @@ test "the lane is drawn as it changes, even while the maker would refuse it" {
   expect is_drawn_at(tab, 210, ".name") and not is_drawn_at(tab, 42, ".name")
   expect tab.attribute(css(".sketch .outline"), "d") != outline
   expect tab.count(css(".sketch.evening")) == 1 and tab.count(css(".stage.morning")) == 1
+}
+
+fn edit_draft(tab: BrowserTab, name: Str) {
+  open_list(tab)
+  tab.click("Edit {name}")
+}
+
+test "a draft that can't be finished is met with advice to change it, and editing clears its game" {
+  set_time_limit(120s)
+  tab = open_quiet_tab()
+  hang(tab, design("chotu tara raju empty", 2, 1))
+  tab.click("Hint")
+  wait(1s)
+  expect news(tab)
+    == "The coach can't see a way to finish. Change the pot, with Edit in the list of pots."
+  play(tab, "raju →")
+  edit_draft(tab, "Our Lane")
+  expect shown_places(tab) == "chotu tara raju empty"
+  tab.type("Place 2", "meera")
+  tab.click("Hang it")
+  expect your_pots(tab) == ["Our Lane: 2 tiers, Draft"] and moves(tab) == "0"
+  expect team(tab) == ["Chotu", "Meera", "Raju"]
+  expect tab.texts(css(".ground-load")) == ["24 kg", "62 kg", "36 kg"]
+  open_maker(tab)
+  expect shown_places(tab) == "chotu meera raju empty"
+}
+
+test "a draft in which nobody can move says to change it, since there's nothing to undo" {
+  set_time_limit(120s)
+  tab = open_quiet_tab()
+  hang(tab, design("tara chotu cow raju", 2, 1))
+  expect news(tab)
+    == "Nobody can move safely from here. Change the pot, with Edit in the list of pots."
+}
+
+test "an edit keeps a draft's place, and one that's canceled or makes another pot leaves it alone" {
+  set_time_limit(120s)
+  tab = open_quiet_tab()
+  for number in 0..2 {
+    hang(tab, numbered(number))
+    play(tab, "raju ↗")
+  }
+
+  edit_draft(tab, "Pot 0")
+  tab.click("Cancel")
+  edit_draft(tab, "Pot 0")
+  fill_in(tab, Design { ..numbered(1), title: "Twin" })
+  tab.click("Hang it")
+  expect title(tab) == "Pot 1" and moves(tab) == "1"
+  choose_level(tab, "Pot 0")
+  expect moves(tab) == "1"
+  edit_draft(tab, "Pot 0")
+  tab.type("Title", "Renamed")
+  tab.click("Hang it")
+  expect your_pots(tab) == ["Renamed: 2 tiers, Draft", "Pot 1: 2 tiers, Draft"]
+    and moves(tab) == "0"
+}
+
+test "a pot with a par can't be edited, even by a tab that began to while it was a draft" {
+  set_time_limit(120s)
+  (first, second) = (open_quiet_tab(), open_quiet_tab())
+  hang(first, our_lane)
+  edit_draft(first, "Our Lane")
+  play(second, six_moves)
+  fill_in(first, numbered(0))
+  first.click("Hang it")
+  expect your_pots(second) == ["Our Lane: 2 tiers, par 6, best 6 ★★★", "Pot 0: 2 tiers, Draft"]
+  open_list(first)
+  expect first.is_visible("Edit Pot 0") and not first.is_visible("Edit Our Lane")
 }

@@ -150,3 +150,18 @@ pub fn open_own(setup: Setup) {
   settle()
   saving.change(it => it.level_id = setup.id())
 }
+
+pub action delete(doomed: Level) {
+  skip if running
+
+  claim before saving.change_shelf(_) { dialog.confirm returned true }
+
+  detail = "Its game, best and stars go with it."
+  title = "Delete “{doomed.title}”?"
+  if not await dialog.confirm(title, detail: detail, accept: "Delete", is_destructive: true) {
+    return
+  }
+
+  if doomed.id == @level.id { settle() }
+  saving.change_shelf(it => it.delete(Design.of(doomed).setup))
+}

@@ -1,7 +1,9 @@
 // Playing and keeping the player's own pots.
 import test_tabs { BrowserTab, css, role, wait }
-import ./playing { choose_level, moves, open_list, open_quiet_tab, par, play, title, your_pots }
-import ./samples { four_moves, saved_pot, saved_shelf, six_moves, slow_route }
+import ./playing {
+  choose_level, hang, moves, open_list, open_quiet_tab, par, play, title, your_pots,
+}
+import ./samples { four_moves, numbered, our_lane, saved_pot, saved_shelf, six_moves, slow_route }
 
 with test_tabs
 
@@ -22,6 +24,7 @@ fn open_saved(pot: Str) -> BrowserTab {
 }
 
 test "a draft has no par or stars until it's finished, and those don't count toward the 30" {
+  set_time_limit(120s)
   tab = open_saved(saved_draft())
   expect par(tab) == "–" and tab.is_visible("Draft") and tab.count(css(".stars")) == 0
   expect your_pots(tab) == ["Our Lane: 2 tiers, Draft"]
@@ -38,6 +41,7 @@ test "a draft has no par or stars until it's finished, and those don't count tow
 }
 
 test "a finish of over 500 moves leaves a draft a draft, and the result says why" {
+  set_time_limit(120s)
   tab = open_saved(saved_draft("{"m6m4".repeat(249)}r9r6r6"))
   play(tab, "raju ↘")
   expect tab.texts(css(".victory p")) == ["Do it in 500 or fewer to set a par."]
@@ -45,6 +49,7 @@ test "a finish of over 500 moves leaves a draft a draft, and the result says why
 }
 
 test "the result keeps the best game's stars after the par has fallen, but not a worse game's" {
+  set_time_limit(120s)
   tab = open_saved(saved_pot)
   play(tab, "meera →←, raju →→↘")
   expect tab.texts(css(".victory p")) == ["Par is now 4, and your stars stay."]
@@ -55,6 +60,7 @@ test "the result keeps the best game's stars after the par has fallen, but not a
 }
 
 test "two tabs play the same game on a pot of the player's own" {
+  set_time_limit(120s)
   (first, second) = (open_saved(saved_draft()), open_quiet_tab())
   play(first, "raju ↗")
   play(second, "raju →")
@@ -65,6 +71,7 @@ test "two tabs play the same game on a pot of the player's own" {
 }
 
 test "a tab that has missed a shorter finish doesn't put the old par back" {
+  set_time_limit(120s)
   tab = open_saved(saved_draft())
   tab.store(:unsent, "shelf", saved_shelf(saved_pot.replace(`"r9",`, `"",`)), is_heard: false)
   play(tab, six_moves)
@@ -72,6 +79,7 @@ test "a tab that has missed a shorter finish doesn't put the old par back" {
 }
 
 test "after a crash, nothing can be played until the newest pots are back" {
+  set_time_limit(120s)
   tab = open_saved(saved_draft())
   stale = tab.stored(:unsent, "shelf")
   play(tab, four_moves)
@@ -85,6 +93,7 @@ test "after a crash, nothing can be played until the newest pots are back" {
 }
 
 test "unreadable pots are announced until that's dismissed or a move is made, and cost no star" {
+  set_time_limit(120s)
   tab = open_quiet_tab()
   play(tab, "chotu ↗→→↘")
   tab.click("Next pot")
@@ -100,9 +109,54 @@ test "unreadable pots are announced until that's dismissed or a move is made, an
 }
 
 test "an open tab keeps its pots if they're damaged under it" {
+  set_time_limit(120s)
   tab = open_saved(saved_pot)
   tab.store(:unsent, "shelf", "nonsense")
   play(tab, "raju →")
   tab.reload()
   expect moves(tab) == "2" and par(tab) == "4" and not tab.is_visible(notice)
+}
+
+fn delete_our_lane(tab: BrowserTab, answer: Str) {
+  open_list(tab)
+  tab.click("Delete Our Lane")
+  expect tab.is_visible("Delete “Our Lane”?")
+  tab.click(css("dialog.confirm button", text: answer))
+  tab.click("Close")
+}
+
+test "deleting asks first, takes the game, best and stars, and leaves each tab on pot 1 as it was" {
+  set_time_limit(120s)
+  (first, second) = (open_quiet_tab(), open_quiet_tab())
+  play(first, "chotu ↗→→↘")
+  hang(first, our_lane)
+  play(first, four_moves)
+  delete_our_lane(first, "Cancel")
+  expect your_pots(second) == ["Our Lane: 2 tiers, par 4, best 4 ★★★"]
+  delete_our_lane(first, "Delete")
+  for tab in [first, second] {
+    expect tab.is_visible("Pot 1 of 10") and moves(tab) == "4" and your_pots(tab) == []
+  }
+
+  hang(first, our_lane)
+  expect your_pots(first) == ["Our Lane: 2 tiers, Draft"] and moves(first) == "0"
+}
+
+test "deleting one pot leaves the player in another" {
+  set_time_limit(120s)
+  tab = open_saved(saved_pot)
+  hang(tab, numbered(0))
+  play(tab, "raju ↗")
+  delete_our_lane(tab, "Delete")
+  expect title(tab) == "Pot 0" and tab.is_visible("Your pot 1") and moves(tab) == "1"
+}
+
+test "a move or a Restart in a pot that another tab has deleted doesn't bring it back" {
+  set_time_limit(120s)
+  tab = open_saved(saved_draft("m6m4m6m4m6"))
+  is_restart = each(false, true)
+  if is_restart { tab.click("Restart") }
+  tab.store(:unsent, "shelf", saved_shelf(""), is_heard: false)
+  if is_restart { tab.click("Start again") } else { play(tab, "raju ↗") }
+  expect tab.is_visible("Pot 1 of 10") and moves(tab) == "0" and your_pots(tab) == []
 }

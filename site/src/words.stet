@@ -37,10 +37,17 @@ pub fn outcry(harm: Harm) -> Text {
   }
 }
 
+// Only a draft can be at a dead end before its first move, since any other pot has a route.
+pub const change_the_pot = "Change the pot, with Edit in the list of pots."
+
 // The most useful thing to say about a position.
-pub fn advice(game: Game, selected: Person?) -> Text {
+pub fn advice(game: Game, moves: Int, selected: Person?) -> Text {
   if game.is_finished() { return "The pot is broken, and everyone is safely down." }
-  if game.is_stuck() { return "Nobody can move safely from here. Undo a few moves." }
+  if game.is_stuck() {
+    way_out = if moves == 0 { change_the_pot } else { "Undo a few moves." }
+    return "Nobody can move safely from here. {way_out}"
+  }
+
   for i, climber in game.team {
     if climber.stamina == 0 and game.loads[i] > climber.person.easy_load() {
       return "{climber.person.title} is out of stamina. Your next move has to lighten that load."
