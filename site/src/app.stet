@@ -7,6 +7,7 @@ import ./drums
 import ./help { HelpButton, Legend }
 import ./keys
 import ./level_picker { LevelPicker }
+import ./receiving
 import ./roster { Roster }
 import ./saving
 import ./scoreboard { Brief, Scoreboard }
@@ -60,6 +61,9 @@ view Notices() {
           else => "Your saved progress and your own pots couldn't be read, so you're starting afresh."
         }
       </Notice>
+    }
+    if receiving.refusal is some(reason) {
+      <Notice on.dismiss={receiving.dismiss_refusal()}>{reason}</Notice>
     }
   </div>
 }

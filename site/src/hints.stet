@@ -19,8 +19,9 @@ pub var hint: Hint? = none
 pub live suggested_step: Step? = if @hint is some(:suggestion(step, _)) { step } else { none }
 
 // A hint is about one position, so it goes as soon as that changes, even if it isn't ready.
+// It goes too if a link brings a better route.
 task drop_stale_hint {
-  restart on @here
+  restart on @here, session.level.route
 
   ask.stop()
   @hint = none

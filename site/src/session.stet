@@ -9,6 +9,7 @@ import ./levels { Level }
 import ./people { Person }
 import ./pots { Pot }
 import ./progress { Attempt, replay }
+import ./receiving
 import ./safety { Harm }
 import ./saving
 import ./words
@@ -72,6 +73,7 @@ pub fn move(direction: Direction) {
 
   before = @game
   saving.dismiss_notice()
+  receiving.dismiss_refusal()
   if current.is_own {
     saving.change_shelf(it => it.add_step(Design.of(current).setup, step))
   } else {
