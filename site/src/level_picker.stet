@@ -7,6 +7,7 @@ import ./maker { Maker }
 import ./pots { Pot }
 import ./saving
 import ./session
+import ./sharing { ShareButton }
 import ./victory { Stars }
 
 pub view LevelPicker() {
@@ -86,6 +87,8 @@ view OwnPot(pot: Pot, on.pick, on.edit) {
     <Choice label={level.title} level={level} best={pot.best} stars={pot.stars} on.pick={on.pick()}/>
     if pot.is_draft() {
       <button class="small" aria-label="Edit {level.title}" on.click={on.edit()}>"Edit"</button>
+    } else {
+      <ShareButton class="small" aria-label="Share {level.title}" pot={pot}/>
     }
     <button class="small" aria-label="Delete {level.title}" on.click={session.delete(level)}>
       "Delete"

@@ -30,7 +30,7 @@ pub live record = saving.record
 // One of the ten shows unless one of the player's own does, and the first if that has been deleted.
 pub live level_index = levels.all.find_where(it => it.id == @record.level_id) else 0
 pub live own_index = saving.own.pots.find_where(it => it.design.setup.id() == @record.level_id)
-live own_pot: Pot? = if @own_index is some(i) { saving.own.pots[i] } else { none }
+pub live own_pot: Pot? = if @own_index is some(i) { saving.own.pots[i] } else { none }
 pub live level = @own_pot?.level() else levels.all[@level_index]
 
 pub live best: Int? = if @own_pot is some(pot) {

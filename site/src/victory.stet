@@ -1,6 +1,7 @@
 // The card that comes up when a level is finished.
 import ./pots
 import ./session
+import ./sharing { ShareButton }
 
 pub view Stars(count: Int) {
   <span class="stars" role="img" aria-label="{count} of 3 stars">
@@ -30,7 +31,10 @@ pub view Victory() {
     </p>
     <div class="buttons">
       <button on.click={session.start_over()}>"Play again"</button>
-      if not session.level.is_own { <Onward/> }
+      match session.own_pot {
+        none => <Onward/>
+        some(pot) => if not pot.is_draft() { <ShareButton class="primary" autofocus pot={pot}/> }
+      }
     </div>
   </section>
 }
