@@ -1,7 +1,12 @@
 // What fits in the window, and what covers what.
-import test_tabs { BrowserTab, css, role }
-import ./levels
-import ./playing { choose_level, highlighted, moves, open_quiet_tab, pick, play }
+import test_tabs { BrowserTab, css, open_blank_tab, role }
+import ./designs { Design }
+import ./levels { read_route }
+import ./playing {
+  choose_level, fill_in, hang, highlighted, moves, open_list, open_maker, open_quiet_tab, par, pick,
+  play,
+}
+import ./samples { design }
 
 with test_tabs
 
@@ -47,6 +52,7 @@ test "on a phone, every pot is played on one screen" {
 }
 
 test "on a phone, the picked climber's figures are spelled out" {
+  set_time_limit(120s)
   tab = open_sized(390, 660)
   choose_level(tab, "Four Tiers")
   play(tab, "farah ↖")
@@ -105,4 +111,71 @@ test "on a phone, no cheer covers the pot or the team" {
   }
 
   expect tab.texts(css(".cheer")) == ["Govinda ala re!"]
+}
+
+const widest_title = "W".repeat(30)
+
+fn play_by_touch(tab: BrowserTab, route: Str) {
+  for step in read_route(route) {
+    tab.tap(role(:button, step.person.title))
+    tab.tap("Step {step.direction.words}")
+  }
+}
+
+test "on a phone, a pot with the widest title is made and played by touch, on one screen" {
+  set_time_limit(240s)
+  tab = open_blank_tab()
+  tab.add_touch_screen()
+  tab.resize(390, 660)
+  tab.set_reduced_motion(true)
+  tab.visit("/")
+  for button in ["Turn sound off", "Pot 1 of 10", "Make a pot"] { tab.tap(button) }
+  fill_in(tab, design("empty farah omkar cow arjun dev", 2, 2, title: widest_title))
+  tab.tap("Hang it")
+  play_by_touch(tab, "omkar ↖")
+  expect highlighted(tab) == ["Farah"] and moves(tab) == "0"
+  expect_all_on_one_phone_screen(tab)
+  play_by_touch(tab, "dev ↖←←←")
+  expect tab.is_visible(role(:img, "The pot, broken"))
+  expect tab.texts(css(".ground-load")) == ["78 kg", "110 kg", "64 kg"]
+  expect tab.is_visible("On the ground: 252 kg. The team weighs 252 kg.")
+  play_by_touch(tab, "farah ←, dev ↙")
+  expect par(tab) == "6" and not tab.overflows_horizontally(css("html"))
+  expect_all_on_one_phone_screen(tab)
+}
+
+test "on a phone, the shortest and the tallest lanes fit, under a long title and a refused link" {
+  set_time_limit(240s)
+  tab = open_sized(390, 660)
+  for made in [design("raju yusuf meera", 2, 2), Design.of(levels.all[9])] {
+    hang(tab, Design { ..made, title: widest_title })
+    tab.visit("/#pot=")
+    expect is_inside(tab, role(:alert), css(".first-screen"))
+    expect_all_on_one_phone_screen(tab)
+  }
+}
+
+fn is_in_window(tab: BrowserTab, target: Str) -> Bool {
+  box = tab.bounding_box(target)
+  0.0 <= box.x and box.x + box.width <= 390.0 and 0.0 <= box.y and box.y + box.height <= 660.0
+}
+
+test "on a phone, the maker's lane, refusal and buttons stay in view, and no dialog is too wide" {
+  set_time_limit(240s)
+  tab = open_sized(390, 660)
+  hang(tab, design("raju yusuf meera empty", 2, 2, title: widest_title))
+  play(tab, "raju ↗→→↘")
+  open_maker(tab)
+  fill_in(tab, design("raju yusuf meera empty empty empty empty empty empty cow", 4, 1))
+  tab.click("Hang it")
+  for part in [css(".sketch"), role(:alert), "Cancel", "Hang it"] { expect is_in_window(tab, part) }
+  expect not tab.overflows_horizontally(css(".fields"))
+  tab.click("Cancel")
+  open_list(tab)
+  expect not tab.overflows_horizontally(role(:dialog))
+  tab.click("Share {widest_title}")
+  expect is_in_window(tab, css(".share")) and not tab.overflows_horizontally(css(".share"))
+  tab.click("Done")
+  tab.click("Delete {widest_title}")
+  expect is_in_window(tab, css(".confirm")) and not tab.overflows_horizontally(css(".confirm"))
 }

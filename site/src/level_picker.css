@@ -19,6 +19,7 @@
 .own header { display: flex; align-items: center; justify-content: space-between }
 h3, p { margin: 0 }
 .own-pot { display: flex; align-items: center; gap: 0.4rem }
+.own-pot :global(.small) { min-width: 4em }
 .own-pot .choice { flex: 1; min-width: 0 }
 .total { align-self: center; margin-inline-end: auto }
 

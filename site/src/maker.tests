@@ -209,3 +209,19 @@ test "a pot with a par can't be edited, even by a tab that began to while it was
   open_list(first)
   expect first.is_visible("Edit Pot 0") and not first.is_visible("Edit Our Lane")
 }
+
+test "a pot can be made with the keyboard alone" {
+  set_time_limit(120s)
+  tab = open_quiet_tab()
+  tab.press_in("Pot 1 of 10", "enter")
+  for _ in 0..10 { tab.press("tab") }
+  expect tab.is_focused("Make a pot")
+
+  // Tab passes the sky, and Up takes a place off the lane and moves the base. Down adds the cow.
+  for key in ["enter", "tab", "tab", "up", "tab", "tab", "up", "tab", "down"] { tab.press(key) }
+  for _ in 0..5 { tab.press("tab") }
+  expect tab.is_focused("Hang it")
+  tab.press("enter")
+  open_maker(tab)
+  expect shown_places(tab) == "cow chotu ganpat lata" and tab.value("Base") == "1"
+}

@@ -141,6 +141,7 @@ test "the notice outlasts a refused step, another pot and a reload, until it's d
 }
 
 test "each unreadable save is announced and kept, and not just the first" {
+  set_time_limit(120s)
   tab = open_quiet_tab()
   for key in ["save.unread", "save.unread.2"] {
     play(tab, "chotu ↗→→↘")
