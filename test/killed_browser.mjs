@@ -2,18 +2,7 @@
 // Moves and stars that are five seconds old outlast a killed browser.
 import assert from "node:assert/strict"
 import { describe, test } from "node:test"
-import { setTimeout as sleep } from "node:timers/promises"
-import { withBrowser } from "./support/chromium.mjs"
-
-// Chromium writes a site's first texts to disk after five seconds, and then about once a minute.
-// So what's done after this pause is what a kill can take.
-const afterFirstWrite = () => sleep(6000)
-
-async function killAndRestart(browser) {
-  await sleep(5000)
-  await browser.kill()
-  await browser.start()
-}
+import { afterFirstWrite, killAndRestart, withBrowser } from "./support/chromium.mjs"
 
 // What the page says about the game, and about every pot's best.
 async function progressShown(browser) {

@@ -31,6 +31,16 @@ export async function withBrowser(work) {
   }
 }
 
+// Chromium writes a site's first texts to disk after five seconds, and then about once a minute.
+// So what's done after this pause is what a kill can take.
+export const afterFirstWrite = () => sleep(6000)
+
+export async function killAndRestart(browser) {
+  await sleep(5000)
+  await browser.kill()
+  await browser.start()
+}
+
 class Browser {
   profile = mkdtempSync(join(tmpdir(), "curd-pot-"))
   waiting = new Map()
@@ -108,8 +118,9 @@ class Browser {
     return this.send("Emulation.setDeviceMetricsOverride", { width, height, deviceScaleFactor: 1, mobile: false })
   }
 
-  async open() {
-    await this.send("Page.navigate", { url: this.origin })
+  // With a fragment, this is like putting a link in the address bar.
+  async open(fragment = "") {
+    await this.send("Page.navigate", { url: `${this.origin}/${fragment}` })
     await this.shows(".climber")
   }
 
@@ -159,6 +170,21 @@ class Browser {
     await this.click(".current button")
     await this.click(`.choice:nth-child(${number})`)
     await this.shows(".current button", `Pot ${number} of 10`)
+  }
+
+  // Sets the maker's fields, as in { "Title": "Our Lane", "Place 1": "raju" }, and hangs the pot.
+  async hang(fields) {
+    await this.shows(".maker")
+    for (const [name, value] of Object.entries(fields)) {
+      await this.run((name, value) => {
+        const label = [...document.querySelectorAll(".maker label")].find(it => it.firstChild.textContent === name)
+        label.control.value = value
+        for (const type of ["input", "change"]) label.control.dispatchEvent(new Event(type, { bubbles: true }))
+      }, name, value)
+    }
+
+    await this.click(".maker .primary")
+    await this.shows(".brief h2", fields.Title)
   }
 
   // Plays a route such as "Chotu ↗→, Lata →", by the keys.
