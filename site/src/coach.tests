@@ -1,4 +1,5 @@
 import ./levels { read_route }
+import ./samples { random_design }
 
 fn after(take game: Game, route: [Step]) -> Game {
   for step in route {
@@ -43,4 +44,10 @@ test "par can't be beaten on the levels with three tiers" {
       }
     }
   }
+}
+
+test "on pots that are made at random, the coach has no route or one that finishes it" {
+  set_time_limit(240s)
+  start = random_design(u64(each(0..24))).level([]).start()
+  if find_route(start) is some(route) { expect after(start, route).is_finished() }
 }

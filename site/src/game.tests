@@ -1,5 +1,6 @@
 import ./levels
 import ./safety { Trouble }
+import ./samples { random_design }
 
 // The pot hangs over the pyramid whose left corner is in column 1.
 fn start(lineup: [Person?], pot_tier: Int = 1) -> Game {
@@ -157,5 +158,19 @@ test "loads and refusals match the plain rules, within three steps of each level
   for step in level.route {
     compare_with_plain_rules(game, 3)
     go(edit game, step.person, [step.direction])
+  }
+}
+
+test "loads and refusals match the plain rules on any pot that can be made" (
+  seed: u64,
+  picks: [u8; 30],
+) {
+  var game = random_design(seed).level([]).start()
+  for pick in picks {
+    compare_with_plain_rules(game, 1)
+    _ = game.step(Step {
+      person: game.team[pick / 6 % game.team.size].person,
+      direction: Direction.all[pick % 6],
+    })
   }
 }

@@ -1,5 +1,6 @@
 // Pots for the tests.
 import json
+import random
 import ./designs { Design, Place, Setup }
 import ./levels { read_route }
 import ./people { Person }
@@ -33,7 +34,8 @@ pub fn slow_route(moves: Int) -> Text { "meera →←, ".repeat((moves - 4) / 2)
 
 // A different sound design for each number below 54. Each has Our Lane at its left end.
 pub fn numbered(number: Int) -> Design {
-  last = ["bhima", "ganpat", "lata", "omkar", "arjun", "farah", "sachin", "kavya", "cow"][number / 6]
+  last =
+    ["bhima", "ganpat", "lata", "omkar", "arjun", "farah", "sachin", "kavya", "cow"][number / 6]
   design("raju yusuf meera empty{" empty".repeat(number % 6)} {last}", 2, 2, title: "Pot {number}")
 }
 
@@ -60,6 +62,27 @@ pub fn saved_shelf(pots: Str) -> Text {
 
 pub fn full_shelf() -> Text {
   var save = saves.blank_shelf
-  for number in 0..50 { _ = save.shelf.receive(with_par(numbered(number), four_moves)) }
+  for number in 0..50 {
+    _ = save.shelf.receive(with_par(numbered(number), four_moves))
+  }
+
   json.encode(save)
+}
+
+// Any design that the maker accepts can come of some seed.
+pub fn random_design(seed: u64) -> Design {
+  var rng = random.new(seed)
+  loop {
+    var places = Person.all.map(person => Place.person(person)) + [Place.cow]
+    places.grow_by(rng.below(12), Place.empty)
+    rng.shuffle(edit places)
+    setup = Setup {
+      places: places[..3 + rng.below(8)],
+      tiers: 2 + Int(seed % 3),
+      base: rng.below(9),
+    }
+
+    made = Design { ..our_lane, setup }
+    if made.flaw() is none { return made }
+  }
 }
