@@ -86,6 +86,29 @@ pub fn Setup.id(self) -> Text {
 
 // The level that a sound design is played as.
 pub fn Design.level(self, route: [Step]) -> Level {
+  spec places = @setup.places
+  claim result.route == route and result.is_own
+  claim result.lineup == places.map(place => place.occupant())
+  claim result.lane().tier_count() == @setup.tiers and result.lane().pot.column == @setup.base
+  claim if @is_sound() {
+    every column, place in places { (result.lane().cow == column) == (place == :cow) }
+  }
+
+  // The rules are proved for any game that starts, and this is what Game.new requires.
+  claim if @is_sound() {
+    every column, place in result.lineup {
+      place is none
+        or (result.lane().has(Spot { tier: 0, column }) and not result.lineup[..column].has(place))
+    }
+  }
+
+  // The whole pyramid has footholds.
+  claim if @is_sound() {
+    every spot: Spot {
+      if spot.tier >= 0 and result.lane().is_under_pot(spot) { result.lane().has(spot) }
+    }
+  }
+
   Level {
     id: @setup.id(),
     title: unicode.trim(@title),

@@ -77,14 +77,22 @@ pub view LevelPicker() {
       </footer>
     </dialog.Dialog>
   }
-  if @making is some(start) { <Maker start={start} edited={@edited} on.close={@making = none}/> }
+  if @making is some(start) {
+    <Maker start={start} edited={@edited} on.close={@making = none}/>
+  }
 }
 
 view OwnPot(pot: Pot, on.pick, on.edit) {
   level = pot.level()
 
   <div class="own-pot">
-    <Choice label={level.title} level={level} best={pot.best} stars={pot.stars} on.pick={on.pick()}/>
+    <Choice
+      label={level.title}
+      level={level}
+      best={pot.best}
+      stars={pot.stars}
+      on.pick={on.pick()}
+    />
     if pot.is_draft() {
       <button class="small" aria-label="Edit {level.title}" on.click={on.edit()}>"Edit"</button>
     } else {

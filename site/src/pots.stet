@@ -3,7 +3,7 @@ import ./codes
 import ./designs { Design }
 import ./game { Step }
 import ./levels { Level }
-import ./progress { Attempt, finishes, played, replay }
+import ./progress { Attempt, after_step, finishes, played, replay }
 
 pub const longest_par = 500
 
@@ -39,7 +39,14 @@ pub fn Pot.is_draft(self) -> Bool { @route.is_empty() }
 
 pub fn Pot.level(self) -> Level { @design.level(@route) }
 
-pub fn Pot.attempt(self) -> Attempt { replay(@level(), @steps) }
+pub fn Pot.attempt(self) -> Attempt {
+  claim played(@design.level([]).start(), result.route) == result.game
+  claim every step: Step {
+    played(@design.level([]).start(), result.route + [step]) == after_step(result.game, step)
+  }
+
+  replay(@design.level([]), @steps)
+}
 
 // It has the stars that its best earns against today's par, or those that it had, if they're more.
 pub spec fn Pot.has_stars_for_best(self, earlier: Int) -> Bool {
@@ -61,9 +68,11 @@ pub fn Pot.offer(edit self, route: [Step]) {
     if tried.route.size == route.size and tried.game.is_finished() { @route = route }
   }
 
-  if @best is some(best) and not @route.is_empty() {
-    @stars = max(@stars, @design.level(@route).stars_for(best))
-  }
+  @stars = max(@stars, stars_earned(@design.level(@route), @best))
+}
+
+fn stars_earned(level: Level, best: Int?) -> Int {
+  if best is some(moves) and not level.is_draft() { level.stars_for(moves) } else { 0 }
 }
 
 // A step that the rules refuse is left out.
@@ -84,13 +93,14 @@ pub fn Pot.add_step(edit self, step: Step) {
     identical(self, Pot { ..old self, steps: @steps })
   }
 
-  var attempt = @attempt()
-  if attempt.game.step(step) is not none { return }
+  attempt = @attempt()
+  game = after_step(attempt.game, step) else return
   steps = attempt.route + [step]
   @steps = steps
-  if attempt.game.is_finished() {
-    @best = min(steps.size, @best else steps.size)
+  if game.is_finished() {
     @offer(steps)
+    @best = min(steps.size, @best else steps.size)
+    @stars = max(@stars, stars_earned(@design.level(@route), @best))
   }
 }
 

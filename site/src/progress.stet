@@ -15,7 +15,7 @@ pub Progress is Json
 
 pub data Attempt { game: Game, route: List<Step> }
 
-fn after_step(game: Game, step: Step) -> Game? {
+pub fn after_step(game: Game, step: Step) -> Game? {
   var next = copy game
   if next.step(step) is none { next } else { none }
 }

@@ -42,9 +42,10 @@ live earlier: Progress? = if @earlier_slot.is_unreadable { none } else { @earlie
 live save = saves.open(readable(@slot.value, saves.blank, @slot.is_unreadable), @earlier)
 pub live record = @save.progress
 pub live has_notice = @save.has_notice
-live shelf_save = saves.open_shelf(
-  readable(@shelf_slot.value, saves.blank_shelf, @shelf_slot.is_unreadable)
-)
+
+live shelf_save =
+  saves.open_shelf(readable(@shelf_slot.value, saves.blank_shelf, @shelf_slot.is_unreadable))
+
 pub live own = @shelf_save.shelf
 pub live has_shelf_notice = @shelf_save.has_notice
 pub var is_loading = true
@@ -114,11 +115,17 @@ fn change_shelf_save<R: Owned>(make_change: pure fn(edit ShelfSave) -> R) -> R {
     before = saves.open_shelf(readable(stored, saves.blank_shelf, is_unreadable))
     var after = copy before
     answer = make_change(edit after)
-    if after != before { stored = ShelfSave { ..after, revision: before.revision + 1 } }
+    if after != before {
+      stored = ShelfSave { ..after, revision: before.revision + 1 }
+    }
+
     answer
   })
 
-  if not @shelf_slot.has_failed { write_revision(shelf_revision_file, @shelf_slot.value.revision) }
+  if not @shelf_slot.has_failed {
+    write_revision(shelf_revision_file, @shelf_slot.value.revision)
+  }
+
   answer
 }
 

@@ -156,8 +156,6 @@ pub fn open_own(setup: Setup) {
 pub action delete(doomed: Level) {
   skip if running
 
-  claim before saving.change_shelf(_) { dialog.confirm returned true }
-
   detail = "Its game, best and stars go with it."
   title = "Delete “{doomed.title}”?"
   if not await dialog.confirm(title, detail: detail, accept: "Delete", is_destructive: true) {

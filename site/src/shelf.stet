@@ -106,12 +106,25 @@ pub fn Shelf.delete(edit self, setup: Setup) {
 // This and `rewind` have nothing to do if another tab has deleted the pot.
 pub fn Shelf.add_step(edit self, setup: Setup, step: Step) {
   claim @pots.size == old @pots.size and @keeps_others(old self, setup)
+  claim if (old self).index_of(setup) is some(i) {
+    before = (old @pots)[i].attempt()
+    if before.game.allows(step) {
+      @pots[i].steps == before.route + [step]
+    } else {
+      identical(self, old self)
+    }
+  }
 
   if @index_of(setup) is some(i) { @pots[i].add_step(step) }
 }
 
 pub fn Shelf.rewind(edit self, setup: Setup, seen: [Step], moves: Size) -> Bool {
   claim @pots.size == old @pots.size and @keeps_others(old self, setup)
+  claim match (old self).index_of(setup) {
+    some(i) => result == ((old @pots)[i].attempt().route == seen)
+      and (not result or @pots[i].steps == seen[..min(moves, seen.size)])
+    none => result
+  }
 
   index = @index_of(setup) else return true
   @pots[index].rewind(seen, moves)

@@ -73,7 +73,9 @@ pub view Sketch(design: Design) {
   </svg>
 }
 
-fn alone(person: Person) -> Game { Game(Lane { width: 1, pot: Spot { tier: 1, column: 0 } }, [person]) }
+fn alone(person: Person) -> Game {
+  Game(Lane { width: 1, pot: Spot { tier: 1, column: 0 } }, [person])
+}
 
 view Foreground(game: Game) {
   <Highlights/>

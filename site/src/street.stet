@@ -11,7 +11,14 @@ const storey_height = 118
 // Each street on the page needs its own `sky_id`, or they would all share the first one's sky.
 pub view Street(lane: Lane, sky_id: Literal) {
   <defs>
-    <linearGradient id={sky_id} gradientUnits="userSpaceOnUse" x1="0" x2="0" y1={top_y(lane)} y2="0">
+    <linearGradient
+      id={sky_id}
+      gradientUnits="userSpaceOnUse"
+      x1="0"
+      x2="0"
+      y1={top_y(lane)}
+      y2="0"
+    >
       <stop class="sky-top" offset="0"/>
       <stop class="sky-bottom" offset="1"/>
     </linearGradient>
