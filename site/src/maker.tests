@@ -225,3 +225,14 @@ test "a pot can be made with the keyboard alone" {
   open_maker(tab)
   expect shown_places(tab) == "cow chotu ganpat lata" and tab.value("Base") == "1"
 }
+
+test "an Enter that's held on Make a pot opens the maker, and doesn't go on to hang the pot" {
+  set_time_limit(120s)
+  tab = open_quiet_tab()
+  open_list(tab)
+  tab.focus("Make a pot")
+  tab.key_down("enter")
+  for _ in 0..3 { tab.key_repeat("enter") }
+  tab.key_up("enter")
+  expect tab.is_visible("Hang it") and tab.stored(:unsent, "shelf") is none
+}
