@@ -14,6 +14,7 @@ import ./scoreboard { Brief, Scoreboard }
 import ./session
 import ./stage { Stage }
 import ./victory { Victory }
+import ./weighing
 
 view Page() {
   if saving.is_loading { return }
@@ -22,6 +23,7 @@ view Page() {
     <div class="first-screen">
       <header>
         <h1>"Reaching the Curd Pot"</h1>
+        <UnitButton/>
         <SoundButton/>
         <HelpButton/>
       </header>
@@ -73,6 +75,15 @@ view Notice(children: view(), on.dismiss) {
     <p role="alert">children()</p>
     <button class="small" on.click={on.dismiss()}>"Dismiss"</button>
   </div>
+}
+
+view UnitButton() {
+  unit = weighing.unit
+  label = "Weights are in {unit.name}. Switch to {unit.other().words}"
+
+  <button class="ghost icon unit" aria-label={label} data-tip={label} on.click={weighing.switch_unit()}>
+    {unit.name}
+  </button>
 }
 
 view SoundButton() {

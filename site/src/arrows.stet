@@ -6,6 +6,7 @@ import ./layout { hip_y, x_of, y_of }
 import ./people { Person }
 import ./session
 import ./svg_button { FocusRing, SvgButton }
+import ./weighing
 
 // An arrow may appear right under the mouse, so a press has to travel this many pixels to be a
 // drag.
@@ -90,7 +91,8 @@ view Arrow(game: Game, step: Step, edit latest: Direction?) {
 
 // Shows how each load would change.
 view Preview(game: Game, step: Step) {
-  for i, change in game.load_changes(step) key i {
+  for i, added in game.load_changes(step) key i {
+    change = weighing.unit.change(game.loads[i], added)
     if change == 0 { continue }
     climber = game.team[i]
     <g

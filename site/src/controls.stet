@@ -4,10 +4,11 @@ import ./hints
 import ./game { Game }
 import ./people { Person }
 import ./session
+import ./weighing
 import ./words
 
 live news = match (session.refusal, hints.hint) {
-  (some(refusal), _) => words.explain(refusal)
+  (some(refusal), _) => words.explain(refusal, weighing.unit)
   (none, some(hint)) => hints.describe(hint, session.moves)
   (none, none) => words.advice(session.game, session.moves, session.selected)
 }
@@ -36,8 +37,9 @@ pub view Controls() {
 // A belt is too small to read on a phone, so this spells out the picked climber's.
 view Readout(game: Game, person: Person) {
   index = game.index_of(person) else return
+  unit = weighing.unit
 
   <strong>{person.title}</strong>
-  " carries {game.loads[index]} of {person.strength} kg. "
+  " carries {unit.figure(game.loads[index])} of {unit.amount(person.strength)}. "
   "Stamina: {game.team[index].stamina} of {person.stamina}."
 }

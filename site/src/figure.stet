@@ -4,6 +4,7 @@ import ./formation { footing, is_taken }
 import ./game { Game }
 import ./layout { feet_ys, half_width, hip_y, shoulder_height }
 import ./people { Person }
+import ./weighing
 
 type ArmPose = resting | holding | balancing | raised
 
@@ -108,5 +109,5 @@ view Shirt(person: Person) {
     fill={shirt_of(person)}
   />
   <text class="name" y={top + 14}>{person.title}</text>
-  <text class="weight" y={top + 12 + half} font-size={half}>"{person.weight}"</text>
+  <text class="weight" y={top + 12 + half} font-size={half}>"{weighing.unit.figure(person.weight)}"</text>
 }

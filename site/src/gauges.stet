@@ -2,19 +2,20 @@
 import ./formation { Climber, team_weight }
 import ./game { Game }
 import ./layout { x_of }
+import ./weighing
 
 const gauge_width = 46
 
 // A bar for a climber's load out of their strength, over a dot for each point of stamina.
 pub view Gauge(climber: Climber, load: Int) {
-  person = climber.person
+  (person, unit) = (climber.person, weighing.unit)
   left = -gauge_width / 2
 
   <g class="gauge" class.straining={load > person.easy_load()}>
     <rect class="backing" x={left - 1} y="-1" width={gauge_width + 2} height="23" rx="5"/>
     <rect class="track" x={left} width={gauge_width} height="15" rx="4"/>
     <rect class="bar" x={left} width={gauge_width * load / person.strength} height="15" rx="4"/>
-    <text class="load" y="12">"{load}" <tspan>"/{person.strength}"</tspan></text>
+    <text class="load" y="12">"{unit.figure(load)}" <tspan>"/{unit.figure(person.strength)}"</tspan></text>
     for point in 0..person.stamina {
       <circle
         class="stamina"
@@ -28,11 +29,15 @@ pub view Gauge(climber: Climber, load: Int) {
 }
 
 pub view GroundLoads(game: Game) {
-  for i, load in game.loads_on_ground() key i {
+  unit = weighing.unit
+  figures = unit.parts(game.loads_on_ground())
+
+  for i, figure in figures key i {
     if game.team[i].spot.tier > 0 { continue }
-    <text class="ground-load" x={x_of(game.lane, game.team[i].spot)} y="27">"{load} kg"</text>
+    <text class="ground-load" x={x_of(game.lane, game.team[i].spot)} y="27">"{figure} {unit.name}"</text>
   }
   <text class="ground-total" y="47">
-    "On the ground: {game.loads_on_ground().sum()} kg. The team weighs {team_weight(game.team)} kg."
+    "On the ground: {figures.sum()} {unit.name}. "
+    "The team weighs {unit.amount(team_weight(game.team))}."
   </text>
 }

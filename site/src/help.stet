@@ -6,6 +6,7 @@ import ./formation { Climber }
 import ./gauges { Gauge }
 import ./keys
 import ./lane { Spot }
+import ./weighing
 
 pub view HelpButton() {
   var is_open = false
@@ -52,6 +53,11 @@ view Rules() {
       <b>"A step is refused"</b>
       " if it would overload or unseat anyone. Its arrow is red, and trying it costs nothing."
     </li>
+    <li>
+      <b>"The unit's button,"</b>
+      " beside the sound's, switches between kilograms and pounds. It changes only the figures "
+      "that you see."
+    </li>
   </ul>
 }
 
@@ -62,8 +68,8 @@ pub view Legend() {
   <div class="legend">
     <svg viewBox="-25 -2 50 26" aria-hidden="true"><Gauge climber={example} load={48}/></svg>
     <p class="muted">
-      "A shirt shows weight, and a belt shows load out of strength, in kg. Past three quarters, "
-      "the belt turns orange and each move costs a dot of stamina."
+      "A shirt shows weight, and a belt shows load out of strength, in {weighing.unit.name}. "
+      "Past three quarters, the belt turns orange and each move costs a dot of stamina."
     </p>
   </div>
 }

@@ -6,6 +6,7 @@ import ./people { Person }
 import ./saving
 import ./session
 import ./stage { Sketch }
+import ./weighing
 import ./words
 
 const every_place: List<Place> = [Place.empty, Place.cow] + Person.all.map(it => Place.person(it))
@@ -105,7 +106,7 @@ view PlaceField(number: Int, edit place: Place) {
     "Place {number}"
     <select value={@place.name()} on.change={choose(value)}>
       for choice in every_place key choice.name() {
-        <option value={choice.name()}>{words.describe_place(choice)}</option>
+        <option value={choice.name()}>{words.describe_place(choice, weighing.unit)}</option>
       }
     </select>
   </label>

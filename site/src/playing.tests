@@ -33,6 +33,9 @@ pub fn open_quiet_tab(browser: Str = "tab") -> BrowserTab {
   tab
 }
 
+pub const to_pounds = "Weights are in kg. Switch to pounds"
+pub const to_kilograms = "Weights are in lb. Switch to kilograms"
+
 pub fn par(tab: BrowserTab) -> Text { tab.texts(css(".par")).join("") }
 
 pub fn title(tab: BrowserTab) -> Text { tab.texts(css(".brief h2")).join("") }

@@ -5,20 +5,24 @@ import ./faces { shirt_of }
 import ./game { Game }
 import ./people { Person }
 import ./session
+import ./units { Unit }
+import ./weighing
 
-pub data Member { person: Person, name: Text, weight: Int, load: Int, strength: Int, stamina: Int }
+// The weight, load and strength are in the unit that's shown.
+pub data Member { person: Person, name: Text, weight: Int, load: Int, strength: Int, stamina: Int, is_straining: Bool }
 pub Member is fields.Fields
 
-fn members(game: Game) -> List<Member> {
+fn members(game: Game, unit: Unit) -> List<Member> {
   List.filled_by(game.team.size, i => {
     person = game.team[i].person
     Member {
       person,
       name: person.title,
-      weight: person.weight,
-      load: game.loads[i],
-      strength: person.strength,
+      weight: unit.figure(person.weight),
+      load: unit.figure(game.loads[i]),
+      strength: unit.figure(person.strength),
       stamina: game.team[i].stamina,
+      is_straining: game.loads[i] > person.easy_load(),
     }
   })
 }
@@ -31,13 +35,13 @@ pub view Roster() {
     data_table.column("strength", "Strength"),
     data_table.column("stamina", "Stamina"),
   ]
-  live table = data_table.table(members(session.game), member => member.name, @columns)
+  live table = data_table.table(members(session.game, weighing.unit), member => member.name, @columns)
 
   <data_table.Table table={@table} label="The team" cards={false} class="roster">
     view cell(member, field) {
       match field {
         "name" => <Name person={member.person}/>
-        "load" => <span class.straining={member.load > member.person.easy_load()}>
+        "load" => <span class.straining={member.is_straining}>
           "{member.load}"
         </span>
         "stamina" => <span class.straining={member.stamina == 0}>

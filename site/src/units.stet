@@ -1,9 +1,14 @@
 // The figures that the page shows for the rules' kilograms.
+import json { Json }
 
 pub table Unit | words: Str {
   kg           | "kilograms"
   lb           | "pounds"
 }
+
+pub Unit is Json
+
+pub fn Unit.other(self) -> Unit { if self == :kg { :lb } else { :kg } }
 
 // A kilogram is 2.2 pounds, so any weight is a whole number of fifths of either unit.
 fn Unit.fifths(self, kilograms: Int) -> Int {
@@ -25,6 +30,9 @@ pub fn Unit.figure(self, kilograms: Int) -> Int {
 
   (@fifths(kilograms) + 2).floor_div(5)
 }
+
+// As in "84 kg".
+pub fn Unit.amount(self, kilograms: Int) -> Text { "{@figure(kilograms)} {@name}" }
 
 // What a load's figure would change by, which isn't always the nearest figure to the change.
 pub fn Unit.change(self, load: Int, added: Int) -> Int {

@@ -5,26 +5,27 @@ import ./game { Game, Refusal }
 import ./people { Person }
 import ./safety { Harm }
 import ./shelf
+import ./units { Unit }
 
-pub fn explain(refusal: Refusal) -> Text {
+pub fn explain(refusal: Refusal, unit: Unit) -> Text {
   match refusal {
     :finished => "This pot is done."
     :not_in_team => "Pick a climber first."
     :no_foothold => "There's no foothold that way."
     :taken => "Someone is already standing there."
-    :unsafe(harms) => harms.map(explain_harm).join(" ")
+    :unsafe(harms) => harms.map(harm => explain_harm(harm, unit)).join(" ")
   }
 }
 
-fn explain_harm(harm: Harm) -> Text {
+fn explain_harm(harm: Harm, unit: Unit) -> Text {
   person = harm.person
   match harm.trouble {
     :unsupported => "{person.title} would have nobody to stand on."
     :unbalanced => "{person.title} would topple: nobody can carry while on one foot."
-    :overloaded(load) =>
-      "{person.title} would carry {load} kg, and can bear only {person.strength}."
+    :overloaded(load) => "{person.title} would carry {unit.amount(load)}, and can bear only {unit.figure(person.strength)}."
     :exhausted(load) =>
-      "{person.title} is out of stamina, and can bear only {person.easy_load()} kg now, not {load}."
+      "{person.title} is out of stamina, and can bear only {unit.amount(person.easy_load())} now, "
+        + "not {unit.figure(load)}."
   }
 }
 
@@ -94,10 +95,11 @@ pub fn explain_flaw(flaw: Flaw, setup: Setup) -> Text {
 
 pub const no_room = "You have {shelf.most_pots} pots, which is the most. Delete one to make room."
 
-pub fn describe_place(place: Place) -> Text {
+pub fn describe_place(place: Place, unit: Unit) -> Text {
   match place {
     :empty => "Empty"
     :cow => "The cow"
-    :person(it) => "{it.title}: {it.weight} kg, strength {it.strength}, stamina {it.stamina}"
+    :person(it) => "{it.title}: {unit.amount(it.weight)}, strength {unit.figure(it.strength)}, "
+      + "stamina {it.stamina}"
   }
 }
