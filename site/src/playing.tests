@@ -33,8 +33,8 @@ pub fn open_quiet_tab(browser: Str = "tab") -> BrowserTab {
   tab
 }
 
-pub const to_pounds = "Weights are in kg. Switch to pounds"
-pub const to_kilograms = "Weights are in lb. Switch to kilograms"
+pub const to_pounds = role(:button, "Weights are in kg. Switch to pounds")
+pub const to_kilograms = role(:button, "Weights are in lb. Switch to kilograms")
 
 pub fn par(tab: BrowserTab) -> Text { tab.texts(css(".par")).join("") }
 
