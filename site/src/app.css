@@ -4,7 +4,10 @@
 .first-screen { display: grid; grid-template: auto auto 1fr / minmax(0, 1fr); min-height: 100svh }
 
 header { display: flex; align-items: center; gap: 0.15rem; padding: 0.2rem 0.6rem 0 1rem }
-h1 { flex: 1; margin: 0; color: var(--marigold); font-size: 1.2rem }
+
+/* On a phone the name shrinks a little, to stay on one line beside three buttons. */
+h1 { flex: 1; margin: 0; color: var(--marigold); font-size: min(1.2rem, 4.4vw) }
+.unit { font-weight: 700 }
 
 .intro {
   display: grid;

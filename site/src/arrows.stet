@@ -95,12 +95,13 @@ view Preview(game: Game, step: Step) {
     change = weighing.unit.change(game.loads[i], added)
     if change == 0 { continue }
     climber = game.team[i]
+    width = if change.abs() < 100 { 38 } else { 48 }
     <g
       class="change"
       class.heavier={change > 0}
       transform="translate({x_of(game.lane, climber.spot)} {y_of(game, climber.spot) + hip_y(climber.person) + 8})"
     >
-      <rect x="-19" width="38" height="18" rx="9"/>
+      <rect x={-width / 2} width={width} height="18" rx="9"/>
       <text y="13.5">
         if change > 0 { "+{change}" } else { "−{-change}" }
       </text>

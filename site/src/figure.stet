@@ -99,6 +99,10 @@ view Arm(person: Person, pose: ArmPose) {
 // The number on a shirt is its wearer's weight.
 view Shirt(person: Person) {
   (top, half) = (-shoulder_height(person), half_width(person))
+  weight = weighing.unit.figure(person.weight)
+
+  // Three digits have to be smaller than two, to stay on the shirt.
+  size = if weight < 100 { half } else { half * 5 / 6 }
 
   <rect
     x={-half}
@@ -109,5 +113,5 @@ view Shirt(person: Person) {
     fill={shirt_of(person)}
   />
   <text class="name" y={top + 14}>{person.title}</text>
-  <text class="weight" y={top + 12 + half} font-size={half}>"{weighing.unit.figure(person.weight)}"</text>
+  <text class="weight" y={top + 12 + half} font-size={size}>"{weight}"</text>
 }

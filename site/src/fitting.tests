@@ -1,10 +1,11 @@
 // What fits in the window, and what covers what.
-import test_tabs { BrowserTab, css, open_blank_tab, role }
+import test_tabs { BoundingBox, BrowserTab, css, open_blank_tab, role }
 import ./designs { Design }
 import ./levels { read_route }
+import ./people { Person }
 import ./playing {
   choose_level, fill_in, hang, highlighted, moves, open_list, open_maker, open_quiet_tab, par, pick,
-  play,
+  play, to_kilograms, to_pounds,
 }
 import ./samples { design }
 
@@ -35,6 +36,7 @@ fn expect_all_on_one_phone_screen(tab: BrowserTab) {
     expect is_inside(tab, css(part), css(".first-screen"))
   }
 
+  for part in ["h1", "header button"] { expect is_inside(tab, css(part), css(".first-screen")) }
   for label in ["Undo", "Restart", "Hint"] { expect is_inside(tab, label, css(".first-screen")) }
   for part in ["svg.play", ".foothold", ".lane-end", ".climber", ".pot"] {
     expect is_inside(tab, css(part), css(".picture"))
@@ -178,4 +180,124 @@ test "on a phone, the maker's lane, refusal and buttons stay in view, and no dia
   tab.click("Done")
   tab.click("Delete {widest_title}")
   expect is_in_window(tab, css(".confirm")) and not tab.overflows_horizontally(css(".confirm"))
+}
+
+fn open_phone_in_pounds() -> BrowserTab {
+  tab = open_blank_tab()
+  tab.add_touch_screen()
+  tab.resize(390, 660)
+  tab.set_reduced_motion(true)
+  tab.visit("/")
+  for button in ["Turn sound off", to_pounds] { tab.tap(button) }
+  tab
+}
+
+// Each text has a tenth of its width to spare in its frame, for a phone whose font is wider.
+fn expect_room_around(tab: BrowserTab, texts: Str, frames: Str) {
+  (inner, outer) = (tab.bounding_boxes(css(texts)), tab.bounding_boxes(css(frames)))
+  expect inner.size == outer.size > 0
+  for i, text in inner {
+    spare = text.width / 20.0
+    expect outer[i].x <= text.x - spare
+      and text.x + text.width + spare <= outer[i].x + outer[i].width
+  }
+}
+
+fn expect_apart(boxes: [BoundingBox]) {
+  for i, box in boxes { expect not boxes[..i].any(other => box.overlaps(other)) }
+}
+
+fn expect_figures_to_fit(tab: BrowserTab) {
+  expect_room_around(tab, ".climber .weight", ".climber .body > rect")
+  expect_room_around(tab, ".gauge .load", ".gauge .track")
+  for part in [".climber .backing", ".climber .weight", ".ground-load"] {
+    expect_apart(tab.bounding_boxes(css(part)))
+  }
+
+  expect is_inside(tab, css(".ground-load, .ground-total"), css(".picture"))
+  expect is_inside(tab, css(".legend .backing"), css(".legend svg"))
+}
+
+test "on a phone, pounds are chosen by touch, and a full belt fits" {
+  set_time_limit(240s)
+  tab = open_phone_in_pounds()
+  choose_level(tab, "Uncle Omkar")
+  play_by_touch(tab, "chotu ↗→→, omkar ↗, lata ←")
+  expect tab.texts(css("[aria-label=Lata] .load")) == ["220/220"]
+  expect tab.texts(css(".picked")) == ["Lata carries 220 of 220 lb. Stamina: 6 of 8."]
+  expect_figures_to_fit(tab)
+  expect_all_on_one_phone_screen(tab)
+  expect not tab.overflows_horizontally(css("html"))
+    and not tab.overflows_horizontally(css(".roster"))
+
+  // The name is on one line, clear of the three buttons.
+  expect tab.bounding_box(css("h1")).height < 24.0 and not tab.overflows_horizontally(css("h1"))
+  expect tab.count(css("header button")) == 3
+  expect_apart(tab.bounding_boxes(css("h1, header button")))
+}
+
+test "in pounds, the figures and previews fit all the way up four tiers, in a lane of ten places" {
+  set_time_limit(240s)
+  (width, height) = each((1280, 800), (390, 660))
+  tab = open_sized(width, height)
+  tab.click(to_pounds)
+  choose_level(tab, "Four Tiers")
+  for step in levels.all[7].route[..20] {
+    pick(tab, step.person.title)
+    tab.hover("Step {step.direction.words}")
+    if tab.count(css(".change")) > 0 { expect_room_around(tab, ".change text", ".change rect") }
+    tab.click("Step {step.direction.words}")
+    expect_figures_to_fit(tab)
+  }
+
+  expect tab.is_visible("On the ground: 1329 lb. The team weighs 1329 lb.")
+}
+
+test "on a phone, everyone's pounds fit their shirt in the maker" {
+  set_time_limit(240s)
+  tab = open_phone_in_pounds()
+  open_maker(tab)
+  for team in Person.all.chunks(10) {
+    fill_in(tab, design(team.map(person => person.name).join(" "), 2, 1))
+    expect_room_around(tab, ".sketch .weight", ".sketch .body > rect")
+    expect not tab.overflows_horizontally(css(".fields"))
+  }
+}
+
+test "on a phone, pounds leave as much room for the lane as kilograms do" {
+  set_time_limit(240s)
+  tab = open_phone_in_pounds()
+  (pot, route) = each(
+    ("Uncle Omkar", "chotu ↗→→, omkar ↗, lata ←, omkar ↘, sachin ↖←, dev ↗, chotu ↗, lata ↖"),
+    ("Uncle Omkar", "omkar ↗→, chotu ↗→←→"),
+    ("Wrong Way Round", "bhima ↗, lata ↗"),
+  )
+
+  choose_level(tab, pot)
+  play(tab, route)
+  tab.visit("/#pot=")
+  expect not highlighted(tab).is_empty() and is_inside(tab, role(:alert), css(".first-screen"))
+  expect_all_on_one_phone_screen(tab)
+  room = tab.bounding_box(css(".picture"))
+  tab.tap(to_kilograms)
+  expect tab.bounding_box(css(".picture")) == room
+}
+
+test "on a phone, a refusal that names five fits in pounds, under the news of a refused link" {
+  set_time_limit(240s)
+  tab = open_phone_in_pounds()
+  choose_level(tab, "The Grand Handi")
+  for step in levels.all[9].route[..25] { play(tab, "{step.person.name} {step.direction.arrow}") }
+  play(tab, "raju ←→←↙, nisha ←, chotu ←, meera →, kavya ↖")
+  tab.visit("/#pot=")
+  expect highlighted(tab).size == 5 and is_inside(tab, role(:alert), css(".first-screen"))
+  expect_all_on_one_phone_screen(tab)
+}
+
+test "on a phone, all of the rules and their button show without scrolling" {
+  set_time_limit(120s)
+  tab = open_phone_in_pounds()
+  tab.tap("How to play")
+  expect is_in_window(tab, css(".help"))
+    and is_inside(tab, css(".help h2, .help button"), css(".help"))
 }

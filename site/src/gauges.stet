@@ -4,18 +4,21 @@ import ./game { Game }
 import ./layout { x_of }
 import ./weighing
 
-const gauge_width = 46
+// In pounds, a belt needs room for "290/290" in a wide font.
+pub live gauge_width = if weighing.unit == :lb { 54 } else { 46 }
 
 // A bar for a climber's load out of their strength, over a dot for each point of stamina.
 pub view Gauge(climber: Climber, load: Int) {
   (person, unit) = (climber.person, weighing.unit)
-  left = -gauge_width / 2
+  left = -@gauge_width / 2
 
   <g class="gauge" class.straining={load > person.easy_load()}>
-    <rect class="backing" x={left - 1} y="-1" width={gauge_width + 2} height="23" rx="5"/>
-    <rect class="track" x={left} width={gauge_width} height="15" rx="4"/>
-    <rect class="bar" x={left} width={gauge_width * load / person.strength} height="15" rx="4"/>
-    <text class="load" y="12">"{unit.figure(load)}" <tspan>"/{unit.figure(person.strength)}"</tspan></text>
+    <rect class="backing" x={left - 1} y="-1" width={@gauge_width + 2} height="23" rx="5"/>
+    <rect class="track" x={left} width={@gauge_width} height="15" rx="4"/>
+    <rect class="bar" x={left} width={@gauge_width * load / person.strength} height="15" rx="4"/>
+    <text class="load" y="12">
+      "{unit.figure(load)}" <tspan>"/{unit.figure(person.strength)}"</tspan>
+    </text>
     for point in 0..person.stamina {
       <circle
         class="stamina"
@@ -34,7 +37,9 @@ pub view GroundLoads(game: Game) {
 
   for i, figure in figures key i {
     if game.team[i].spot.tier > 0 { continue }
-    <text class="ground-load" x={x_of(game.lane, game.team[i].spot)} y="27">"{figure} {unit.name}"</text>
+    <text class="ground-load" x={x_of(game.lane, game.team[i].spot)} y="27">
+      "{figure} {unit.name}"
+    </text>
   }
   <text class="ground-total" y="47">
     "On the ground: {figures.sum()} {unit.name}. "

@@ -54,9 +54,8 @@ view Rules() {
       " if it would overload or unseat anyone. Its arrow is red, and trying it costs nothing."
     </li>
     <li>
-      <b>"The unit's button,"</b>
-      " beside the sound's, switches between kilograms and pounds. It changes only the figures "
-      "that you see."
+      <b>"Weights"</b>
+      " can be shown in kilograms or pounds. The button beside the sound's switches between them."
     </li>
   </ul>
 }
@@ -65,8 +64,10 @@ const example = Climber { person: :farah, spot: Spot { tier: 0, column: 0 }, sta
 
 // Says what the figures on a climber mean.
 pub view Legend() {
+  width = gauges.gauge_width + 4
+
   <div class="legend">
-    <svg viewBox="-25 -2 50 26" aria-hidden="true"><Gauge climber={example} load={48}/></svg>
+    <svg viewBox="{-width / 2} -2 {width} 26" aria-hidden="true"><Gauge climber={example} load={48}/></svg>
     <p class="muted">
       "A shirt shows weight, and a belt shows load out of strength, in {weighing.unit.name}. "
       "Past three quarters, the belt turns orange and each move costs a dot of stamina."

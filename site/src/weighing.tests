@@ -209,7 +209,7 @@ test "the rules keep their odd kilogram, and mention the button" {
   tab = open_in_pounds()
   tab.click("How to play")
   expect tab.has_text(css(".help"), "An odd kilogram goes to the left.")
-  expect tab.has_text(css(".help"), "beside the sound's, switches between kilograms and pounds.")
+  expect tab.has_text(css(".help"), "or pounds. The button beside the sound's switches")
 }
 
 test "the ground adds up to the team's weight, even where the nearest pounds wouldn't" {
