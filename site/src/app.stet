@@ -81,7 +81,12 @@ view UnitButton() {
   unit = weighing.unit
   label = "Weights are in {unit.name}. Switch to {unit.other().words}"
 
-  <button class="ghost icon unit" aria-label={label} data-tip={label} on.click={weighing.switch_unit()}>
+  <button
+    class="ghost icon unit"
+    aria-label={label}
+    data-tip={label}
+    on.click={weighing.switch_unit()}
+  >
     {unit.name}
   </button>
 }

@@ -67,7 +67,9 @@ pub view Legend() {
   width = gauges.gauge_width + 4
 
   <div class="legend">
-    <svg viewBox="{-width / 2} -2 {width} 26" aria-hidden="true"><Gauge climber={example} load={48}/></svg>
+    <svg viewBox="{-width / 2} -2 {width} 26" aria-hidden="true">
+      <Gauge climber={example} load={48}/>
+    </svg>
     <p class="muted">
       "A shirt shows weight, and a belt shows load out of strength, in {weighing.unit.name}. "
       "Past three quarters, the belt turns orange and each move costs a dot of stamina."

@@ -9,7 +9,16 @@ import ./units { Unit }
 import ./weighing
 
 // The weight, load and strength are in the unit that's shown.
-pub data Member { person: Person, name: Text, weight: Int, load: Int, strength: Int, stamina: Int, is_straining: Bool }
+pub data Member {
+  person: Person,
+  name: Text,
+  weight: Int,
+  load: Int,
+  strength: Int,
+  stamina: Int,
+  is_straining: Bool,
+}
+
 pub Member is fields.Fields
 
 fn members(game: Game, unit: Unit) -> List<Member> {
@@ -35,15 +44,14 @@ pub view Roster() {
     data_table.column("strength", "Strength"),
     data_table.column("stamina", "Stamina"),
   ]
-  live table = data_table.table(members(session.game, weighing.unit), member => member.name, @columns)
+  live table =
+    data_table.table(members(session.game, weighing.unit), member => member.name, @columns)
 
   <data_table.Table table={@table} label="The team" cards={false} class="roster">
     view cell(member, field) {
       match field {
         "name" => <Name person={member.person}/>
-        "load" => <span class.straining={member.is_straining}>
-          "{member.load}"
-        </span>
+        "load" => <span class.straining={member.is_straining}>"{member.load}"</span>
         "stamina" => <span class.straining={member.stamina == 0}>
           "{member.stamina}/{member.person.stamina}"
         </span>

@@ -1,5 +1,7 @@
 // The unit that the player has chosen to see weights in. The rules never hear of it.
 import storage
+import ./saving
+import ./session
 import ./units { Unit }
 
 // It's kept apart from the saves, which an older tab would find unreadable with a new field in
@@ -7,4 +9,12 @@ import ./units { Unit }
 live slot = storage.slot("unit", Unit.kg)
 pub live unit = @slot.value
 
-pub fn switch_unit() { @slot.set(@unit.other()) }
+pub fn switch_unit() {
+  // Every change to a game, a par, a best or a star goes through one of these.
+  claim saving.change never called and saving.change_shelf never called
+
+  // Nor does it drop the pick or a refusal.
+  claim session.select never called
+
+  @slot.set(@unit.other())
+}
