@@ -109,6 +109,8 @@ test("the 50th pot comes by the longest link, among 49 with the longest pars", (
   await browser.open(`#pot=1.${title}.night.2.1.cbglymafsk.${route}`)
   await browser.shows(".current button", "Your pot 50")
   await browser.shows(".par", "500")
+  await browser.click(".unit")
+  await browser.shows(".ground-total", "On the ground: 1386 lb. The team weighs 1386 lb.")
   await browser.play("Chotu ↗→←↙")
   await browser.shows(".par", "4")
   await browser.click(".current button")

@@ -22,7 +22,8 @@ fn explain_harm(harm: Harm, unit: Unit) -> Text {
   match harm.trouble {
     :unsupported => "{person.title} would have nobody to stand on."
     :unbalanced => "{person.title} would topple: nobody can carry while on one foot."
-    :overloaded(load) => "{person.title} would carry {unit.amount(load)}, and can bear only {unit.figure(person.strength)}."
+    :overloaded(load) => "{person.title} would carry {unit.amount(load)}, "
+      + "and can bear only {unit.figure(person.strength)}."
     :exhausted(load) =>
       "{person.title} is out of stamina, and can bear only {unit.amount(person.easy_load())} now, "
         + "not {unit.figure(load)}."
