@@ -57,3 +57,54 @@ README.md names each of these gaps, so they aren't counted as bugs.
 4. **May the ground be a pound off the shirt of someone who carries nothing?** At the start of
    Featherweights, Nisha's shirt says 84 and the ground under her 83 lb. That keeps the ground's sum
    exact, as SPEC.md asks, but it looks like a mistake.
+
+## 2027-01-08, again, at 02c82bd
+
+One more bug was found, which loses data with ordinary links. The code is the same as in the review
+above, so its bug and its questions are still open.
+
+**Tried,** on the built site in Chromium, where that review didn't look:
+- Tabs that act at the same moment: several links at once, a win while a link loads, and three tabs
+  that open together after a killed browser. A frozen tab, and Back from another site.
+- Blocked storage, a private window, and plain http on a host that isn't local.
+- A coach whose script fails to load and then loads, and a dozen hints dropped in mid-search.
+- 1,500 random changes to the maker's fields, and a game of 3,002 moves through a reload.
+- Titles with NUL, byte order marks, line separators and lone surrogates, through a reload.
+- What a tap on each arrow, shirt and belt would hit, with each climber picked, at every step of the
+  ten routes, at 390 by 660. Double taps on the last step, Next pot, Play again and Restart.
+- Caps Lock, and the keys of play with Ctrl, Alt, Meta or Shift. Six other sizes of window.
+
+### Bug: links that load at the same moment lose pots, and can lose a win, with no message
+
+**Input.** Each starts in a fresh browser, with these two links:
+
+    #pot=1.UDA.noon.2.1.rym0.r9r6r6r3    (a pot called P0)
+    #pot=1.UDE.noon.2.1.rgm0.r9r6r6r3    (a pot called P1)
+
+1. On another site's page, Ctrl-click one and then the other, 0.7 seconds apart. The connection is
+   slow: the server takes two seconds to send the page's script, which may be cached.
+2. With no delay, open both in new tabs at once, as "Open all" does for a folder of bookmarks. This
+   was done by two calls of the DevTools protocol's `Target.createTarget`, with no wait between.
+3. Play Chotu ↗ → → on First Steps. Open P0's link in a background tab, and play Chotu ↘ in the
+   first tab just as that one starts up, which was 135 ms later here. Reload.
+
+**Right answer.** In 1 and 2, "Your pots" has both P0 and P1. README.md says that a new pot goes last
+and is refused only at 50, and that receiving one leaves each of the others as it was. In 3, First
+Steps keeps its win: receiving a pot "never changes another pot's game, best or stars".
+
+**What it did.**
+
+- In 1 and 2, only one pot was in the list, in 10 tries of 10 each. In the runs that were looked
+  into, both tabs showed that pot, neither had a message or its link left in the address, and
+  restarting the browser didn't bring the other back. Five links at once left one to three pots.
+  Three Ctrl-clicks with no delay in the server kept all three, in 10 tries of 10.
+- In 3, the result card came up. After the reload, First Steps was at move 3 with no best or stars,
+  and there was no message. This takes bad luck: it happened once in 11 wins, timed 15 ms apart.
+
+### For the owner to decide
+
+5. **Should the game be playable on a large phone that's held sideways?** At 932 by 340, on Four
+   Tiers, the belts' text is 4 px high, and the picked climber's line isn't shown. The team's table
+   scrolls in a slot of 27 px, about one row, and the page itself doesn't scroll. So loads and
+   stamina can hardly be read anywhere. At 899 by 340, the line and the whole table are there.
+   README.md promises only 390 by 660, so this isn't counted as a bug.
