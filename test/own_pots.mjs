@@ -14,9 +14,6 @@ const ourLane = {
 // The page wrote this before it had a maker.
 const saveWithNoPots = `{"progress":{"level_id":"wrong-way-round","routes":{"first-steps":[{"person":"chotu","direction":"up_right"},{"person":"chotu","direction":"right"},{"person":"chotu","direction":"right"},{"person":"chotu","direction":"down_right"}],"wrong-way-round":[{"person":"tara","direction":"up_left"}]},"fewest_moves":{"first-steps":4}},"revision":6,"taken_in":{"level_id":"","routes":{},"fewest_moves":{}},"has_notice":false}`
 
-const store = (browser, key, text) =>
-  browser.run((key, text) => localStorage.setItem(`stet-account/:unsent/${key}`, text), key, text)
-
 async function clickInList(browser, selector) {
   await browser.click(".current button")
   await browser.click(selector)
@@ -60,7 +57,7 @@ const changes = {
 
 describe("a killed browser", { concurrency: 4 }, () => {
   test("keeps a new pot's par, beside a save from before the maker", () => withBrowser(async browser => {
-    await store(browser, "save", saveWithNoPots)
+    await browser.store("save", saveWithNoPots)
     await browser.open()
     await afterFirstWrite()
     await hangOurLane(browser)
@@ -104,7 +101,7 @@ test("the 50th pot comes by the longest link, among 49 with the longest pars", (
     return { design: { title: "W".repeat(30), sky: "noon", setup }, route, steps: route, best: 500, stars: 3 }
   }))
 
-  await store(browser, "shelf", JSON.stringify({ shelf: { pots: pots.slice(0, 49) }, revision: 1, has_notice: false }))
+  await browser.store("shelf", JSON.stringify({ shelf: { pots: pots.slice(0, 49) }, revision: 1, has_notice: false }))
   const title = Buffer.from("🎉".repeat(30)).toString("base64url")
   await browser.open(`#pot=1.${title}.night.2.1.cbglymafsk.${route}`)
   await browser.shows(".current button", "Your pot 50")

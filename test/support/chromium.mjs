@@ -41,10 +41,11 @@ export async function killAndRestart(browser) {
   await browser.start()
 }
 
+let lastId = 0
+
 class Browser {
   profile = mkdtempSync(join(tmpdir(), "curd-pot-"))
   waiting = new Map()
-  sent = 0
 
   constructor(origin) { this.origin = origin }
 
@@ -77,6 +78,15 @@ class Browser {
     await this.until(() => location.pathname === "/pot.svg")
   }
 
+  // Opens another tab in the background, and doesn't wait for its page. A tab has all of a Browser's
+  // ways to drive it.
+  async newTab(path = "") {
+    const tab = Object.assign(Object.create(this), { session: undefined })
+    const { targetId } = await tab.send("Target.createTarget", { url: `${this.origin}/${path}`, background: true })
+    const { sessionId } = await tab.send("Target.attachToTarget", { targetId, flatten: true })
+    return Object.assign(tab, { session: sessionId, close: () => tab.send("Target.closeTarget", { targetId }) })
+  }
+
   // Ends all of its processes at once, with no chance to write anything.
   async kill() {
     if (this.child.exitCode === null && this.child.signalCode === null) process.kill(-this.child.pid, "SIGKILL")
@@ -84,7 +94,7 @@ class Browser {
   }
 
   async send(method, params = {}) {
-    const id = ++this.sent
+    const id = ++lastId
     const reply = new Promise(resolve => this.waiting.set(id, resolve))
     this.child.stdio[3].write(JSON.stringify({ id, method, params, sessionId: this.session }) + "\0")
     const { result, error } = await Promise.race([reply, sleep(60_000, { error: "no reply" }, { ref: false })])
@@ -114,6 +124,9 @@ class Browser {
     }
   }
 
+  // Puts a text where the page keeps its saves.
+  store(key, text) { return this.run((key, text) => localStorage.setItem(`stet-account/:unsent/${key}`, text), key, text) }
+
   resize(width, height) {
     return this.send("Emulation.setDeviceMetricsOverride", { width, height, deviceScaleFactor: 1, mobile: false })
   }
@@ -122,6 +135,12 @@ class Browser {
   async open(fragment = "") {
     await this.send("Page.navigate", { url: `${this.origin}/${fragment}` })
     await this.shows(".climber")
+  }
+
+  async reload() {
+    await this.run(() => { window.isOld = true })
+    await this.send("Page.reload")
+    await this.until(() => !window.isOld && document.querySelector(".climber") !== null)
   }
 
   // Waits for an element, or for one with just this text.
