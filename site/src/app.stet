@@ -64,6 +64,11 @@ view Notices() {
         }
       </Notice>
     }
+    if saving.has_unread_change {
+      <Notice on.dismiss={saving.dismiss_notice()}>
+        "A change to your pots couldn't be read, so it's left out."
+      </Notice>
+    }
     if receiving.refusal is some(reason) {
       <Notice on.dismiss={receiving.dismiss_refusal()}>{reason}</Notice>
     }

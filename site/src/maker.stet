@@ -3,6 +3,7 @@ import widgets/dialog
 import ./designs { Design, Place, Setup, fewest_places, fewest_tiers, most_places, most_tiers }
 import ./levels { Sky }
 import ./people { Person }
+import ./pots { Pot }
 import ./saving
 import ./session
 import ./stage { Sketch }
@@ -34,11 +35,11 @@ pub view Maker(start: Design, edited: Setup? = none, on.close) {
   live heading = if edited is none { "Make a pot" } else { "Edit the draft" }
 
   fn hang() {
-    (chosen, replaced) = (@design, edited)
+    chosen = @design
     if chosen.flaw() is some(flaw) {
       @refusal = words.explain_flaw(flaw, chosen.setup)
-    } else if saving.change_shelf(it => it.hang(chosen, edited: replaced)) {
-      session.open_own(chosen.setup)
+    } else if saving.request(:hang(Pot.draft(chosen), edited)) {
+      session.settle()
       on.close()
     } else {
       @refusal = words.no_room

@@ -1,8 +1,10 @@
 // Opening a pot's link.
 import router
 import ./links
+import ./pots { Pot }
 import ./saving
 import ./session
+import ./shelf { most_pots }
 import ./words
 
 // Why the last link was refused. That link stays in the address, so this outlasts a reload.
@@ -18,13 +20,23 @@ task open_link {
     return
   }
 
-  if not saving.change_shelf(it => it.receive(sent)) {
+  if not saving.request(:receive(sent)) {
     @refusal = "That link's pot wasn't added. {words.no_room}"
     return
   }
 
-  session.open_own(sent.design.setup)
+  session.settle()
   forget_link()
+  watch_for_room(sent)
+}
+
+// A tab that this one had yet to hear from may have taken the last place just before it. The link
+// then goes back in the address, to be refused like any other.
+action watch_for_room(sent: Pot) {
+  restart if running
+
+  await until saving.own.index_of(sent.design.setup) is none
+  if saving.own.pots.size == most_pots { router.replace("/#{links.write(sent)}") }
 }
 
 pub fn dismiss_refusal() {

@@ -1,12 +1,18 @@
-// Keeping the player's progress in the browser, so that it outlasts even a crash.
+// Keeping the player's progress in the browser, so that it outlasts even a crash. Only play
+// rewrites the saves. Any other change is left pending, and shows on top of them until play takes
+// it in.
 import browser
 import storage
+import ./changes { Change }
+import ./pending
 import ./progress { Progress }
 import ./saves { Save, ShelfSave }
 import ./session
 import ./shelf { Shelf }
 
-// These files hold the saves' revisions. Unlike the saves, they're read straight from the disk.
+// These files hold the saves' revisions. Unlike the saves, they're read straight from the disk. A
+// pending change's stamp counts as a revision of the first, which passes it on taking the change
+// in.
 const revision_file = "revision"
 const shelf_revision_file = "shelf-revision"
 
@@ -38,16 +44,30 @@ live earlier_slot = storage.slot(
   on.outside_change: session.settle(),
 )
 
+live other_tabs = storage.watch(pending.prefix, on.outside_change: hear_of_change())
+
+fn hear_of_change() {
+  read_again()
+  session.settle()
+}
+
 live earlier: Progress? = if @earlier_slot.is_unreadable { none } else { @earlier_slot.value }
 live save = saves.open(readable(@slot.value, saves.blank, @slot.is_unreadable), @earlier)
-pub live record = @save.progress
+
+pub live record = Progress {
+  ..@save.progress,
+  level_id: @outcome.opened else @save.progress.level_id,
+}
+
 pub live has_notice = @save.has_notice
 
 live shelf_save =
   saves.open_shelf(readable(@shelf_slot.value, saves.blank_shelf, @shelf_slot.is_unreadable))
 
-pub live own = @shelf_save.shelf
+live outcome = changes.apply_all(@shelf_save.shelf, pending.all)
+pub live own = @outcome.own
 pub live has_shelf_notice = @shelf_save.has_notice
+pub live has_unread_change = pending.entries.any(entry => entry.change is none)
 pub var is_loading = true
 
 // After a crash the slot opens with a stale save, and the newest comes back a moment later. A
@@ -62,7 +82,9 @@ fn catch_up() {
   newest_shelf = await read_revision(shelf_revision_file)
 
   // Unreadable text has no revision to wait for, and the player is told about it.
-  await until @slot.value.revision >= newest or @slot.is_unreadable
+  await until @slot.value.revision >= newest
+    or pending.entries.any(entry => entry.stamp == newest)
+    or @slot.is_unreadable
   await until @shelf_slot.value.revision >= newest_shelf or @shelf_slot.is_unreadable
 }
 
@@ -78,29 +100,68 @@ action write_revision(name: Text, revision: Int) {
   _ = await Storage.set_file(name, File(["{revision}"], name))
 }
 
-// Makes a change to the newest progress, and saves it.
+// A tab that was frozen may have missed a change, or not have heard that a text is now unreadable.
+fn read_again() {
+  @slot.read_again()
+  @shelf_slot.read_again()
+  pending.read_again()
+}
+
+// Makes a change that isn't play. Returns false if there's no room for its pot.
+pub fn request(wanted: Change) -> Bool {
+  read_again()
+  var tried = copy @own
+  if not wanted.apply(edit tried) { return false }
+  if pending.add(wanted, after: @slot.value.revision) {
+    write_revision(revision_file, pending.last_stamp)
+  } else {
+    // A save may still fit, as after a deletion. If not, its slot keeps it for now, and says so.
+    take_in(unstored: [wanted])
+  }
+
+  true
+}
+
+fn take_in(take unstored: List<Change> = []) {
+  read_again()
+  if pending.entries.is_empty() and unstored.is_empty() { return }
+  (after, stamp) =
+    (changes.apply_all(@shelf_save.shelf, pending.all + unstored), pending.last_stamp)
+  if after.own != @shelf_save.shelf { change_shelf_save(it => it.shelf = after.own) }
+  change_save(it => {
+    if after.opened is some(id) { it.progress.level_id = id }
+    it.revision = max(it.revision, stamp)
+  })
+
+  pending.mark_taken_in()
+  if not @shelf_slot.has_failed { pending.remove_taken_in() }
+}
+
+// These two are for play. They change the newest progress or pots, and save them.
 pub fn change<R: Owned>(make_change: pure fn(edit Progress) -> R) -> R {
+  take_in()
   change_save(it => make_change(edit it.progress))
 }
 
 pub fn change_shelf<R: Owned>(make_change: pure fn(edit Shelf) -> R) -> R {
+  take_in()
   change_shelf_save(it => make_change(edit it.shelf))
 }
 
 pub fn dismiss_notice() {
   if @has_notice { change_save(it => it.has_notice = false) }
   if @has_shelf_notice { change_shelf_save(it => it.has_notice = false) }
+  if @has_unread_change { take_in() }
 }
 
 fn change_save<R: Owned>(make_change: pure fn(edit Save) -> R) -> R {
-  // A tab that was frozen may not have heard that the text is now unreadable.
   @slot.read_again()
   (is_unreadable, found) = (@slot.is_unreadable, @earlier)
   answer = @slot.change(stored => {
     before = saves.open(readable(stored, saves.blank, is_unreadable), found)
     var after = copy before
     answer = make_change(edit after)
-    if after != before { stored = Save { ..after, revision: before.revision + 1 } }
+    if after != before { stored = Save { ..after, revision: after.revision + 1 } }
     answer
   })
 
@@ -124,6 +185,7 @@ fn change_shelf_save<R: Owned>(make_change: pure fn(edit ShelfSave) -> R) -> R {
 
   if not @shelf_slot.has_failed {
     write_revision(shelf_revision_file, @shelf_slot.value.revision)
+    pending.remove_taken_in()
   }
 
   answer

@@ -144,6 +144,8 @@ test "each unreadable save is announced and kept, and not just the first" {
   set_time_limit(120s)
   tab = open_quiet_tab()
   for key in ["save.unread", "save.unread.2"] {
+    // A save's revision depends on the time, and one text wouldn't be kept twice.
+    wait(1s)
     play(tab, "chotu ↗→→↘")
     tab.click("Next pot")
     play(tab, "tara ↖")

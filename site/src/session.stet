@@ -1,7 +1,7 @@
 // The state of play, and what the player can do to it.
 import widgets/dialog
 import ./cheers { cheer_for }
-import ./designs { Design, Setup }
+import ./designs { Design }
 import ./drums
 import ./game { Game, Refusal, Step }
 import ./lane { Direction }
@@ -144,13 +144,7 @@ pub fn open_level(chosen: Level) {
   settle()
   left = attempt_at(chosen)
   if left.game.is_finished() { _ = rewind(chosen, left.route, 0) }
-  saving.change(it => it.level_id = chosen.id)
-}
-
-// A pot that has been hung or received opens as it was left, even if it was finished.
-pub fn open_own(setup: Setup) {
-  settle()
-  saving.change(it => it.level_id = setup.id())
+  _ = saving.request(:show(chosen.id))
 }
 
 pub action delete(doomed: Level) {
@@ -163,5 +157,5 @@ pub action delete(doomed: Level) {
   }
 
   if doomed.id == @level.id { settle() }
-  saving.change_shelf(it => it.delete(Design.of(doomed).setup))
+  _ = saving.request(:delete(Design.of(doomed).setup))
 }

@@ -116,7 +116,12 @@ class Browser {
   }
 
   async until(code, ...values) {
-    for (const deadline = Date.now() + 20_000; !(await this.run(code, ...values)); await sleep(20)) {
+    // A page that's replaced as it's asked gives no answer, and the next one is asked instead.
+    const isSo = () => this.run(code, ...values).catch(error => {
+      if (!error.message.includes("navigated or closed")) throw error
+    })
+
+    for (const deadline = Date.now() + 20_000; !(await isSo()); await sleep(20)) {
       if (Date.now() > deadline) {
         const shown = await this.run(() => document.body?.innerText)
         throw new Error(`waited in vain for ${code} with ${values}, and the page shows:\n${shown}`)

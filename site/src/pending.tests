@@ -1,0 +1,120 @@
+import test_tabs { BrowserTab, css, open_tab, role, wait }
+import ./playing { hang, moves, open_list, open_quiet_tab, play, title, your_pots }
+import ./samples { four_moves, full_shelf, link_b, numbered, our_lane, with_par }
+
+with test_tabs
+
+fn pending_keys(tab: BrowserTab) -> List<Text> {
+  tab.stored_keys(:unsent).filter(key => key.starts_with(prefix))
+}
+
+// Another tab's link to "Pot `number`".
+fn receive_at(tab: BrowserTab, stamp: Int, number: Int) {
+  sent = Change.receive(with_par(numbered(number), four_moves))
+  tab.store(:unsent, "{prefix}{stamp}/other", json.encode(sent))
+}
+
+fn delete(tab: BrowserTab, name: Str) {
+  open_list(tab)
+  tab.click("Delete {name}")
+  tab.click(css("dialog.confirm button", text: "Delete"))
+  tab.click("Close")
+}
+
+test "a move takes the pending changes into the saves, and leaves none behind" {
+  set_time_limit(120s)
+  tab = open_quiet_tab()
+  hang(tab, numbered(0))
+  tab.visit(link_b)
+  expect pending_keys(tab).size == 2
+  play(tab, "raju ↗")
+  tab.reload()
+  expect pending_keys(tab) == [] and title(tab) == "Our Lane" and moves(tab) == "1"
+  expect your_pots(tab) == ["Pot 0: 2 tiers, Draft", "Our Lane: 2 tiers, par 4"]
+}
+
+test "a link that turns out to have lost the last place is refused, and doesn't come in later" {
+  set_time_limit(240s)
+  tab = open_quiet_tab()
+  tab.store(:unsent, "shelf", full_shelf())
+  delete(tab, "Pot 0")
+  play(tab, "chotu ↗")
+  tab.visit(link_b)
+  expect title(tab) == "Our Lane" and tab.address() == "/"
+  receive_at(tab, 1, 50)
+  expect tab.texts(role(:alert)) == [
+    "That link's pot wasn't added. You have 50 pots, which is the most. Delete one to make room.",
+  ]
+  expect title(tab) == "Pot 50"
+  tab.reload()
+  tab.click("Dismiss")
+  delete(tab, "Pot 1")
+  open_list(tab)
+  expect tab.count(css(".own-pot")) == 49 and not tab.is_visible("Our Lane")
+}
+
+test "a link's tab says nothing when its pot is deleted, and doesn't bring it back" {
+  set_time_limit(120s)
+  tab = open_tab(link_b)
+  delete(open_quiet_tab(), "Our Lane")
+  expect tab.count(role(:alert)) == 0 and tab.address() == "/" and your_pots(tab) == []
+}
+
+test "a deletion comes after a link, even if the clock has been put back since" {
+  set_time_limit(120s)
+  tab = open_quiet_tab()
+  receive_at(tab, 9_000_000_000_000, 0)
+  delete(tab, "Pot 0")
+  tab.reload()
+  expect your_pots(tab) == []
+}
+
+test "after a crash, nothing can be played until a pending change is back" {
+  set_time_limit(120s)
+  tab = open_quiet_tab()
+  tab.visit(link_b)
+  key = pending_keys(tab)[0]
+  text = tab.stored(:unsent, key)
+  tab.store(:unsent, key, none)
+  tab.reload()
+  wait(4s)
+  expect tab.count(css(".climber")) == 0
+  tab.store(:unsent, key, text)
+  expect title(tab) == "Our Lane"
+}
+
+test "with no room to save, each change is made just once, and what was pending stays stored" {
+  set_time_limit(120s)
+  tab = open_quiet_tab()
+  tab.visit(link_b)
+  delete(tab, "Our Lane")
+  hang(tab, our_lane)
+  tab.set_storage_full(true)
+  play(tab, "raju ↗→")
+  expect moves(tab) == "2"
+  hang(tab, numbered(0))
+  expect title(tab) == "Pot 0" and tab.has_text(css("body"), "couldn't be saved")
+  tab.set_storage_full(false)
+  if each(false, true) {
+    play(tab, "raju ↗")
+    tab.reload()
+    expect your_pots(tab).size == 2 and pending_keys(tab) == []
+  } else {
+    tab.reload()
+    expect your_pots(tab) == ["Our Lane: 2 tiers, Draft"]
+  }
+}
+
+test "an unreadable change is announced and kept, and costs no other pot" {
+  set_time_limit(120s)
+  notice = "A change to your pots couldn't be read, so it's left out."
+  tab = open_quiet_tab()
+  tab.visit(link_b)
+  tab.store(:unsent, "{prefix}1/other", "nonsense")
+  tab.reload()
+  expect tab.texts(role(:alert)) == [notice]
+  if each(false, true) { tab.click("Dismiss") } else { play(tab, "raju ↗") }
+  tab.reload()
+  expect not tab.is_visible(notice) and your_pots(tab) == ["Our Lane: 2 tiers, par 4"]
+  expect tab.stored(:unsent, "unread.{prefix}1/other") == "nonsense"
+}
