@@ -1,4 +1,5 @@
 // A pot of the player's own, with its par and its game.
+import unicode
 import ./codes
 import ./designs { Design }
 import ./game { Step }
@@ -29,6 +30,10 @@ pub spec fn proves_par(design: Design, route: [Step]) -> Bool {
 pub fn Pot.draft(design: Design) -> Pot {
   proved require design.is_sound()
   claim result.design == design and result.is_draft() and result.is_untouched()
+
+  // Every pot starts here, and all of its title is saved and shared.
+  claim result.design.title.char_count() <= 30
+  claim unicode.trim(result.design.title) == result.design.title
 
   Pot { design }
 }
