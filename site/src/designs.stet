@@ -48,15 +48,19 @@ pub spec fn Setup.is_sound(self) -> Bool {
     and 2 * @places.count(place => place is :person(_)) >= @tiers * (@tiers + 1)
 }
 
+// The limit is on all of the title, since all of it is saved and shared.
 pub spec fn Design.is_sound(self) -> Bool {
-  1 <= unicode.trim(@title).char_count() <= 30 and @setup.is_sound()
+  1 <= @title.char_count() <= 30 and unicode.trim(@title) == @title and @setup.is_sound()
 }
+
+pub fn Design.trimmed(self) -> Design { Design { ..self, title: unicode.trim(@title) } }
 
 // The first reason to refuse the design, if there is one.
 pub fn Design.flaw(self) -> Flaw? {
   claim (result is none) == @is_sound()
 
-  if not 1 <= unicode.trim(@title).char_count() <= longest_title { return :bad_title }
+  if not 1 <= @title.char_count() <= longest_title { return :bad_title }
+  if unicode.trim(@title) != @title { return :bad_title }
   (places, tiers, base) = (@setup.places, @setup.tiers, @setup.base)
   if not fewest_places <= places.size <= most_places { return :bad_size }
   if not fewest_tiers <= tiers <= most_tiers { return :bad_size }
@@ -111,7 +115,7 @@ pub fn Design.level(self, route: [Step]) -> Level {
 
   Level {
     id: @setup.id(),
-    title: unicode.trim(@title),
+    title: @title,
     story: if route.is_empty() {
       "This is a draft. Finish it to set its par, and then you can share it."
     } else {

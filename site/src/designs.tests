@@ -27,12 +27,17 @@ test flaw_of {
 
 test "a title has 1 to 30 characters, whatever their bytes, once it's trimmed" {
   for title in ["a", " {"W".repeat(30)} ", "द".repeat(30), "🎉".repeat(30)] {
-    expect Design { ..our_lane, title }.flaw() is none
+    expect Design { ..our_lane, title }.trimmed().flaw() is none
   }
 
   for title in ["", "   ", "\u{a0}\u{3000}", "W".repeat(31)] {
-    expect Design { ..our_lane, title }.flaw() == :bad_title
+    expect Design { ..our_lane, title }.trimmed().flaw() == :bad_title
   }
+}
+
+test "any title that's within the limit once it's trimmed is accepted then" (title: Text) {
+  is_within = 1 <= unicode.trim(title).char_count() <= 30
+  expect (Design { ..our_lane, title }.trimmed().flaw() is none) == is_within
 }
 
 test "a copy of one of the ten is sound, and starts as that does, under an id of its own" {

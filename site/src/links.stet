@@ -35,7 +35,7 @@ pub fn read(fragment: Str) -> Pot? {
       tiers: try tiers.to_int(),
       base: try base.to_int(),
     },
-  }
+  }.trimmed()
 
   if design.flaw() is not none { return none }
   var pot = Pot.draft(design)

@@ -15,7 +15,12 @@ test "any pot's link reads back, and has only characters that need no escape" (
   which: u8,
 ) {
   level = levels.all[which % levels.all.size]
-  design = Design { ..Design.of(level), title: "#.{title.first_bytes(28).replace("\n", "")}", sky }
+  design = Design {
+    ..Design.of(level),
+    title: "#.{title.first_bytes(28).replace("\n", "")}",
+    sky,
+  }.trimmed()
+
   var pot = Pot.draft(design)
   pot.offer(level.route)
   expect read(write(pot)) == pot and pot.route == level.route

@@ -35,7 +35,7 @@ pub view Maker(start: Design, edited: Setup? = none, on.close) {
   live heading = if edited is none { "Make a pot" } else { "Edit the draft" }
 
   fn hang() {
-    chosen = @design
+    chosen = @design.trimmed()
     if chosen.flaw() is some(flaw) {
       @refusal = words.explain_flaw(flaw, chosen.setup)
     } else if saving.request(:hang(Pot.draft(chosen), edited)) {

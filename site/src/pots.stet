@@ -1,5 +1,4 @@
 // A pot of the player's own, with its par and its game.
-import unicode
 import ./codes
 import ./designs { Design }
 import ./game { Step }
@@ -30,10 +29,6 @@ pub spec fn proves_par(design: Design, route: [Step]) -> Bool {
 pub fn Pot.draft(design: Design) -> Pot {
   proved require design.is_sound()
   claim result.design == design and result.is_draft() and result.is_untouched()
-
-  // Every pot starts here, and all of its title is saved and shared.
-  claim result.design.title.char_count() <= 30
-  claim unicode.trim(result.design.title) == result.design.title
 
   Pot { design }
 }
@@ -132,11 +127,12 @@ pub Pot is StandIn {
     SavedPot { design: @design, route, steps, best: @best, stars: @stars }
   }
 
-  // A saved par is believed no more than a link's is.
+  // A saved par is believed no more than a link's is. An earlier version saved titles untrimmed.
   fn from_stand_in(take saved: SavedPot) -> Pot? {
-    if saved.design.flaw() is not none { return none }
+    design = saved.design.trimmed()
+    if design.flaw() is not none { return none }
     route = try codes.read_steps(saved.route)
-    var pot = Pot.draft(saved.design)
+    var pot = Pot.draft(design)
     pot.offer(route)
     has_stars = saved.best is not none and not route.is_empty()
     if pot.route != route or not 0 <= saved.stars <= 3 or (saved.stars > 0) != has_stars {

@@ -23,3 +23,13 @@ test "a shelf is unreadable if it has a pot or a par that the page would never h
 
   expect read_shelf(saved_shelf(damaged)) is none
 }
+
+test "a pot that was saved with a padded title opens as it would without the padding" (
+  before: List<u8>,
+  after: List<u8>,
+) {
+  spaces: List<Text> = [" ", `\u000b`, `\n`, "\u{a0}", "\u{3000}", "\u{feff}"]
+  (left, right) = (before.map(i => spaces[i % 6]).join(""), after.map(i => spaces[i % 6]).join(""))
+  padded = saved_pot.replace("Our Lane", "{left}Our Lane{right}")
+  expect json.encode(read_shelf(saved_shelf(padded))) == saved_shelf(saved_pot)
+}

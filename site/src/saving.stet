@@ -2,6 +2,7 @@
 // rewrites the saves. Any other change is left pending, and shows on top of them until play takes
 // it in.
 import browser
+import json
 import storage
 import ./changes { Change }
 import ./pending
@@ -9,6 +10,8 @@ import ./progress { Progress }
 import ./saves { Save, ShelfSave }
 import ./session
 import ./shelf { Shelf }
+
+const shelf_key = "shelf"
 
 // These files hold the saves' revisions. Unlike the saves, they're read straight from the disk. A
 // pending change's stamp counts as a revision of the first, which passes it on taking the change
@@ -29,7 +32,7 @@ live slot = storage.slot(
 )
 
 live shelf_slot = storage.slot(
-  "shelf",
+  shelf_key,
   saves.blank_shelf,
   from_text: saves.read_shelf,
   area: :unsent,
@@ -77,6 +80,18 @@ task load {
   @is_loading = false
 }
 
+// An earlier version saved titles with their padding, which could fill the storage. This goes
+// around the slot, which would keep a copy of the text that it replaced.
+fn drop_padding() {
+  @shelf_slot.read_again()
+  if @shelf_slot.is_unreadable or @shelf_slot.has_failed { return }
+  text = Storage.get(:unsent, shelf_key) else return
+  trimmed = json.encode(@shelf_slot.value)
+  if trimmed.size < text.size {
+    _ = Storage.set_if_unchanged(:unsent, shelf_key, text, trimmed)
+  }
+}
+
 fn catch_up() {
   newest = await read_revision(revision_file)
   newest_shelf = await read_revision(shelf_revision_file)
@@ -86,6 +101,7 @@ fn catch_up() {
     or pending.entries.any(entry => entry.stamp == newest)
     or @slot.is_unreadable
   await until @shelf_slot.value.revision >= newest_shelf or @shelf_slot.is_unreadable
+  drop_padding()
 }
 
 // With no revision on the disk, there's nothing to wait for.

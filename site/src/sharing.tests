@@ -49,3 +49,12 @@ test "a friend gets the title and the sky, but not the sender's game, best or st
   expect title(friend) == "<i>दही</i> #1 & 100% 🎉" and friend.count(css(".stage.morning")) == 1
   expect moves(friend) == "0" and your_pots(friend) == ["{title(tab)}: 2 tiers, par 6"]
 }
+
+test "a title that's typed with spaces around it is kept and shared without them" {
+  set_time_limit(120s)
+  tab = open_quiet_tab()
+  hang(tab, Design { ..our_lane, title: "  Our Lane\u{3000}" })
+  play(tab, four_moves)
+  tab.click("Share")
+  expect tab.value("Link").ends_with(link_b)
+}
