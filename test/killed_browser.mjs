@@ -16,6 +16,22 @@ async function progressShown(browser) {
   return shown
 }
 
+// Another tab keeps each of the site's databases busy for that many milliseconds.
+async function holdUpDatabases(browser, time) {
+  const tab = await browser.newTab("pot.svg")
+  await tab.until(() => location.pathname === "/pot.svg")
+  await tab.run(async time => {
+    const end = Date.now() + time
+    for (const { name } of await indexedDB.databases()) {
+      const database = await new Promise(resolve => { indexedDB.open(name).onsuccess = it => resolve(it.target.result) })
+      const [first] = database.objectStoreNames
+      const store = database.transaction(first, "readwrite").objectStore(first)
+      const keepBusy = () => { if (Date.now() < end) store.count().onsuccess = keepBusy }
+      keepBusy()
+    }
+  }, time)
+}
+
 const earlierSave = JSON.stringify({
   level_id: "wrong-way-round",
   routes: { "wrong-way-round": [{ person: "tara", direction: "up_left" }] },
@@ -46,6 +62,20 @@ describe("a killed browser", { concurrency: 4 }, () => {
     assert.equal(await browser.count(".current .earned"), 3)
     await browser.click(".current button")
     await browser.shows(".choice small", "2 tiers, par 4, best 4")
+  }))
+
+  test("says that it's still looking if its database is slow, and then finds the win", () => withBrowser(async browser => {
+    await browser.open()
+    await browser.play("Chotu ↗")
+    await afterFirstWrite()
+    await browser.play("Chotu →→↘")
+    await killAndRestart(browser)
+    await holdUpDatabases(browser, 10_000)
+    await browser.open()
+    await browser.shows("[role=alert]", "Still looking for your newest save. A move now may replace it.")
+    await browser.shows(".moves", "4")
+    await browser.until(() => !document.querySelector("[role=alert]"))
+    assert.equal(await browser.count(".current .earned"), 3)
   }))
 
   for (const [name, change] of Object.entries(changes)) {
