@@ -55,6 +55,11 @@ view Page() {
 
 view Notices() {
   <div class="notices">
+    if saving.is_still_looking {
+      <Notice on.dismiss={saving.dismiss_still_looking()}>
+        "Still looking for your newest save. A move now may replace it."
+      </Notice>
+    }
     if saving.has_notice or saving.has_shelf_notice {
       <Notice on.dismiss={saving.dismiss_notice()}>
         match (saving.has_notice, saving.has_shelf_notice) {

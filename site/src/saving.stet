@@ -71,13 +71,31 @@ live outcome = changes.apply_all(@shelf_save.shelf, pending.all)
 pub live own = @outcome.own
 pub live has_shelf_notice = @shelf_save.has_notice
 pub live has_unread_change = pending.entries.any(entry => entry.change is none)
-pub var is_loading = true
+
+// How the wait for the newest save stands. The page is open in all but the first of these.
+type Wait = holding | announced | dismissed | over
+
+var wait = Wait.holding
+pub live is_loading = @wait == :holding
+pub live is_still_looking = @wait == :announced
 
 // After a crash the slot opens with a stale save, and the newest comes back a moment later. A
 // move in that moment would overwrite it, so play has to wait.
 task load {
-  await race(() => await catch_up(), () => await sleep(longest_wait))
-  @is_loading = false
+  await catch_up()
+  drop_padding()
+  @wait = :over
+}
+
+task open_anyway {
+  run while @is_loading
+
+  await sleep(longest_wait)
+  @wait = :announced
+}
+
+pub fn dismiss_still_looking() {
+  if @is_still_looking { @wait = :dismissed }
 }
 
 // An earlier version saved titles with their padding, which could fill the storage. This goes
@@ -101,7 +119,6 @@ fn catch_up() {
     or pending.entries.any(entry => entry.stamp == newest)
     or @slot.is_unreadable
   await until @shelf_slot.value.revision >= newest_shelf or @shelf_slot.is_unreadable
-  drop_padding()
 }
 
 // With no revision on the disk, there's nothing to wait for.
@@ -129,7 +146,8 @@ pub fn request(wanted: Change) -> Bool {
   var tried = copy @own
   if not wanted.apply(edit tried) { return false }
   if pending.add(wanted, after: @slot.value.revision) {
-    write_revision(revision_file, pending.last_stamp)
+    // While a save is awaited, the file has to go on naming it, for the next tab that opens.
+    if @wait == :over { write_revision(revision_file, pending.last_stamp) }
   } else {
     // A save may still fit, as after a deletion. If not, its slot keeps it for now, and says so.
     take_in(unstored: [wanted])

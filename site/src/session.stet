@@ -73,6 +73,7 @@ pub fn move(direction: Direction) {
 
   before = @game
   saving.dismiss_notice()
+  saving.dismiss_still_looking()
   receiving.dismiss_refusal()
   if current.is_own {
     saving.change_shelf(it => it.add_step(Design.of(current).setup, step))

@@ -58,7 +58,7 @@ type Meanwhile = nothing | refused_step | other_pot | maker | link | link_and_re
 fn Meanwhile.perform(self, tab: BrowserTab) {
   match self {
     :nothing => {}
-    :refused_step => for key in ["right", "z"] { tab.press(key) }
+    :refused_step => for key in ["left", "z"] { tab.press(key) }
     :other_pot => choose_level(tab, "Three Tiers")
     :maker => hang(tab, numbered(1))
     :link => tab.visit(link_b)
