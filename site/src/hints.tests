@@ -1,5 +1,6 @@
 import test_tabs { css, wait }
-import ./playing { choose_level, highlighted, moves, news, open_quiet_tab, picked, play }
+import ./playing { choose_level, hang, highlighted, moves, news, open_quiet_tab, par, picked, play }
+import ./samples { design }
 
 with test_tabs
 
@@ -63,4 +64,19 @@ test "at a dead end, both the page and the coach say to undo" {
   tab.click("Undo")
   wait(1s)
   expect not news(tab).starts_with("The coach")
+}
+
+test "the coach doesn't tell the player to change a draft that it has only failed to finish" {
+  set_time_limit(240s)
+  tab = open_quiet_tab()
+  hang(tab, design("arjun raju kavya sachin bhima nisha meera chotu yusuf lata", 4, 4))
+  tab.click("Hint")
+  wait(1s)
+  expect news(tab)
+    == "The coach found no way to finish, but there may be one. Try it yourself, or edit the pot."
+  tab.visit(
+    "/#pot=1.eA.noon.4.3.arksbnmcyl.r9a6s9k6a6c7y4l4n9m4y4c7l4n6s6k9c4r1a6r6c4n4c4n7y9l4y3s6n6s6m7"
+      + "n1l4n7c6y4s4c9r9r9r6r4r1r1n4r4r4s6s3s6s6c3c3k4a4k4k1n1n1c6m6c3c6m6m3"
+  )
+  expect tab.is_visible("Your pot 1") and par(tab) == "65"
 }
