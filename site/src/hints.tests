@@ -1,6 +1,6 @@
 import test_tabs { css, wait }
 import ./playing { choose_level, hang, highlighted, moves, news, open_quiet_tab, par, picked, play }
-import ./samples { design }
+import ./samples { design, random_design }
 
 with test_tabs
 
@@ -79,4 +79,17 @@ test "the coach doesn't tell the player to change a draft that it has only faile
       + "n1l4n7c6y4s4c9r9r9r6r4r1r1n4r4r4s6s3s6s6c3c3k4a4k4k1n1n1c6m6c3c6m6m3"
   )
   expect tab.is_visible("Your pot 1") and par(tab) == "65"
+}
+
+test "whatever the coach says, the player is told to change a pot only if nobody can move" (
+  seed: u64,
+  given: Hint,
+  moves_made: u8,
+) {
+  start = random_design(seed).level([]).start()
+  for made in [0, Int(moves_made)] {
+    for said in [describe(given, made), words.advice(start, made, none)] {
+      expect start.is_stuck() or not said.contains("Change the pot")
+    }
+  }
 }
