@@ -3,7 +3,6 @@ import worker
 import ./coach
 import ./game { Step }
 import ./session
-import ./words
 
 pub type Hint = thinking | suggestion(step: Step, moves_left: Int) | no_way | unavailable
 
@@ -72,7 +71,8 @@ fn suggest_from(trail: Trail) -> Bool {
 pub fn describe(given: Hint, moves: Int) -> Text {
   match given {
     :thinking => "The coach is thinking…"
-    :no_way if moves == 0 => "The coach can't see a way to finish. {words.change_the_pot}"
+    :no_way if moves == 0 =>
+      "The coach found no way to finish, but there may be one. Try it yourself, or edit the pot."
     :no_way => "The coach can't see a way to finish from here. Undo a few moves, and ask again."
     :unavailable => "The coach couldn't be reached. Ask again in a moment."
     :suggestion(step, moves_left) => "Move {step.person.title} {step.direction.words}. The coach can finish in {moves_left.with_noun("move", "moves")}."

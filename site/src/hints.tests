@@ -1,6 +1,7 @@
 import test_tabs { css, wait }
 import ./playing { choose_level, hang, highlighted, moves, news, open_quiet_tab, par, picked, play }
 import ./samples { design, random_design }
+import ./words
 
 with test_tabs
 

@@ -146,14 +146,14 @@ fn edit_draft(tab: BrowserTab, name: Str) {
   tab.click("Edit {name}")
 }
 
-test "a draft that can't be finished is met with advice to change it, and editing clears its game" {
+test "a draft that can't be finished is met with the offer to edit it, and editing clears its game" {
   set_time_limit(120s)
   tab = open_quiet_tab()
   hang(tab, design("chotu tara raju empty", 2, 1))
   tab.click("Hint")
   wait(1s)
   expect news(tab)
-    == "The coach can't see a way to finish. Change the pot, with Edit in the list of pots."
+    == "The coach found no way to finish, but there may be one. Try it yourself, or edit the pot."
   play(tab, "raju →")
   edit_draft(tab, "Our Lane")
   expect shown_places(tab) == "chotu tara raju empty"

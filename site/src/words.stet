@@ -40,7 +40,7 @@ pub fn outcry(harm: Harm) -> Text {
 }
 
 // Only a draft can be at a dead end before its first move, since any other pot has a route.
-pub const change_the_pot = "Change the pot, with Edit in the list of pots."
+const change_the_pot = "Change the pot, with Edit in the list of pots."
 
 // The most useful thing to say about a position.
 pub fn advice(game: Game, moves: Int, selected: Person?) -> Text {
