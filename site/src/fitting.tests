@@ -5,7 +5,7 @@ import ./levels { read_route }
 import ./people { Person }
 import ./playing {
   choose_level, fill_in, hang, highlighted, moves, open_list, open_maker, open_quiet_tab, par, pick,
-  play, to_kilograms, to_pounds,
+  picked, play, to_kilograms, to_pounds,
 }
 import ./samples { design }
 
@@ -18,15 +18,17 @@ fn open_sized(width: Int, height: Int) -> BrowserTab {
   tab
 }
 
+fn holds(outer: BoundingBox, box: BoundingBox) -> Bool {
+  outer.x <= box.x
+    and box.x + box.width <= outer.x + outer.width
+    and outer.y <= box.y
+    and box.y + box.height <= outer.y + outer.height
+}
+
 // Whether all of each match is inside the one element that `frame` matches.
 fn is_inside(tab: BrowserTab, target: Str, frame: Str) -> Bool {
   outer = tab.bounding_box(frame)
-  tab.bounding_boxes(target).all(
-    box => outer.x <= box.x
-      and box.x + box.width <= outer.x + outer.width
-      and outer.y <= box.y
-      and box.y + box.height <= outer.y + outer.height
-  )
+  tab.bounding_boxes(target).all(box => holds(outer, box))
 }
 
 fn expect_all_on_one_phone_screen(tab: BrowserTab) {
@@ -300,4 +302,53 @@ test "on a phone, all of the rules and their button show without scrolling" {
   tab.tap("How to play")
   expect is_in_window(tab, css(".help"))
     and is_inside(tab, css(".help h2, .help button"), css(".help"))
+}
+
+// All that's needed for play is in the window, and neither scrolled out of its panel nor covered.
+fn expect_play_in_view(tab: BrowserTab, width: Int, height: Int) {
+  window = BoundingBox { x: 0.0, y: 0.0, width: F64(width), height: F64(height) }
+  parts = [".picture", ".moves", ".par", ".controls [role=status]", ".controls button", ".picked"]
+  boxes = parts.flat_map(part => tab.bounding_boxes(css(part)))
+  expect boxes.all(box => holds(window, box)) and not tab.overflows_horizontally(css("html"))
+  expect_apart(boxes)
+  expect is_inside(tab, css(".moves, .par"), css(".intro"))
+  expect is_inside(tab, css("svg.play, .foothold, .lane-end, .climber, .pot"), css(".picture"))
+
+  // A line of 12 px text is 14 px high.
+  if not picked(tab).is_empty() {
+    expect tab.bounding_box(css(".picked strong")).height >= 14.0
+  }
+}
+
+// Scrolls down to the end, and expects to see each row of the team's table among five or more.
+fn expect_five_rows_at_a_time(tab: BrowserTab, width: Int, height: Int) {
+  window = BoundingBox { x: 0.0, y: 0.0, width: F64(width), height: F64(height) }
+  var seen = Set<Int>()
+  for _ in 0..4 {
+    (panel, rows) = (tab.bounding_box(css("aside")), tab.bounding_boxes(css("tbody tr")))
+    shown = List
+      .filled_by(rows.size, i => i)
+      .filter(i => holds(window, rows[i]) and holds(panel, rows[i]))
+    if shown.size >= 5 {
+      for i in shown { _ = seen.add(i) }
+    }
+
+    tab.scroll_by(css(if seen.is_empty() { ".picture" } else { "tbody" }), 0.0, 150.0)
+  }
+
+  expect seen.size == tab.count(css("tbody tr"))
+}
+
+test "on a phone held sideways, Four Tiers shows with the picked climber's line" {
+  set_time_limit(240s)
+  width = each(932, 844, 667)
+  tab = open_sized(width, 340)
+  tab.click(to_pounds)
+  choose_level(tab, "Four Tiers")
+  play(tab, "farah ↖←")
+  pick(tab, "Yusuf")
+  expect tab.texts(css(".picked")) == ["Yusuf carries 62 of 194 lb. Stamina: 5 of 5."]
+  expect tab.count(css(".climber")) == 10 and moves(tab) == "2" and par(tab) == "46"
+  expect_play_in_view(tab, width, 340)
+  expect_five_rows_at_a_time(tab, width, 340)
 }
