@@ -1,11 +1,11 @@
 // What fits in the window, and what covers what.
-import test_tabs { BoundingBox, BrowserTab, css, open_blank_tab, role }
+import test_tabs { BoundingBox, BrowserTab, css, open_blank_tab, role, wait }
 import ./designs { Design }
 import ./levels { read_route }
 import ./people { Person }
 import ./playing {
-  choose_level, fill_in, hang, highlighted, moves, open_list, open_maker, open_quiet_tab, par, pick,
-  picked, play, to_kilograms, to_pounds,
+  choose_level, fill_in, hang, highlighted, moves, news, open_list, open_maker, open_quiet_tab, par,
+  pick, picked, play, to_kilograms, to_pounds,
 }
 import ./samples { design }
 
@@ -351,4 +351,75 @@ test "on a phone held sideways, Four Tiers shows with the picked climber's line"
   expect tab.count(css(".climber")) == 10 and moves(tab) == "2" and par(tab) == "46"
   expect_play_in_view(tab, width, 340)
   expect_five_rows_at_a_time(tab, width, 340)
+}
+
+// The layouts for a phone and for a desk meet at a width of 900.
+fn expect_play_in_view_sideways(tab: BrowserTab) {
+  for width in [667, 760, 899, 900, 932] {
+    tab.resize(width, 340)
+    expect_play_in_view(tab, width, 340)
+  }
+}
+
+test "sideways, every pot is played on one screen, in either unit" {
+  set_time_limit(240s)
+  tab = open_sized(667, 340)
+  if each(false, true) { tab.click(to_pounds) }
+  for level in levels.all {
+    choose_level(tab, level.title)
+    pick(tab, level.route[0].person.title)
+    expect_play_in_view_sideways(tab)
+  }
+}
+
+test "sideways, the longest refusal fits, under the news of a refused link" {
+  set_time_limit(240s)
+  tab = open_sized(667, 340)
+  tab.click(to_pounds)
+  choose_level(tab, "The Grand Handi")
+  for step in levels.all[9].route[..25] { play(tab, "{step.person.name} {step.direction.arrow}") }
+  play(tab, "raju ←→←↙, nisha ←, chotu ←, meera →, kavya ↖")
+  tab.visit("/#pot=")
+  expect highlighted(tab).size == 5
+  expect_play_in_view_sideways(tab)
+}
+
+test "sideways, a pot with the widest title fits from its draft to its result, and so does a notice" {
+  set_time_limit(240s)
+  tab = open_sized(667, 340)
+  hang(tab, design("raju yusuf meera empty", 2, 2, title: widest_title))
+  expect_play_in_view_sideways(tab)
+  play(tab, "raju ↗→→↘")
+  expect_play_in_view_sideways(tab)
+  tab.resize(667, 340)
+  expect is_inside(tab, css(".victory"), css(".intro"))
+    and not overlaps(tab, ".victory", ".picture")
+  tab.visit("/#pot=")
+  expect is_inside(tab, css(".notice"), css(".intro"))
+  expect_play_in_view_sideways(tab)
+}
+
+test "on a phone held either way, there's room for the news of a late save and the coach's doubt" {
+  set_time_limit(240s)
+  tab = open_sized(390, 660)
+  hang(tab, design("chotu tara raju empty", 2, 1, title: widest_title))
+  tab.store_file("shelf-revision", "99")
+  tab.reload()
+  wait(5s)
+  tab.click("Hint")
+  wait(1s)
+  expect news(tab).starts_with("The coach found no way")
+  expect tab.texts(role(:alert))[0].starts_with("Still looking")
+  expect_all_on_one_phone_screen(tab)
+  tab.resize(667, 340)
+  expect is_inside(tab, css(".notice"), css(".intro"))
+  expect_play_in_view_sideways(tab)
+}
+
+test "however high a wide window is, five rows of the team's table can be seen at once" {
+  set_time_limit(240s)
+  height = each(340, 430, 499, 500, 560)
+  tab = open_sized(932, height)
+  choose_level(tab, "Four Tiers")
+  expect_five_rows_at_a_time(tab, 932, height)
 }
