@@ -56,7 +56,38 @@ aside { display: flex; flex-direction: column; gap: 0.75rem; padding: 0.75rem 1r
   from { scale: 0.3 }
 }
 
-@media (min-width: 900px) {
+/* On a phone that's held sideways, the picture has the whole height, and the rest is beside it. */
+@media (width >= 600px) and (height < 500px) {
+  .first-screen {
+    height: 100svh;
+    grid-template:
+      "picture header" auto
+      "picture intro" minmax(2.5rem, 1fr)
+      "picture controls" auto / minmax(0, 1fr) clamp(19.5rem, 42vw, 24rem);
+  }
+
+  header { padding-inline: 0.75rem 0.25rem }
+  h1 { font-size: 0.95rem }
+  main { display: contents }
+  .picture { grid-area: picture }
+  .cheer { font-size: 0.9rem }
+
+  /* Moves and Par keep their row, and what's under them scrolls if it's short of room. */
+  .intro {
+    grid-template:
+      "picker score" auto
+      "notice notice" minmax(0, auto)
+      "brief brief" minmax(0, 1fr)
+      "goals goals" minmax(0, auto) / minmax(0, 1fr) auto;
+    padding: 0 0.75rem 0.25rem;
+    overflow: clip;
+  }
+
+  .notices, .intro :global(:is(.brief, .victory, ol)) { overflow-y: auto }
+  .notice { margin-bottom: 0.25rem; font-size: 0.8125rem; line-height: 1.3 }
+}
+
+@media (width >= 900px) and (height >= 500px) {
   .page {
     height: 100dvh;
     grid-template: "main header" auto "main intro" auto "main aside" minmax(0, 1fr) / minmax(0, 1fr) 23rem;

@@ -310,7 +310,7 @@ fn expect_play_in_view(tab: BrowserTab, width: Int, height: Int) {
   parts = [".picture", ".moves", ".par", ".controls [role=status]", ".controls button", ".picked"]
   boxes = parts.flat_map(part => tab.bounding_boxes(css(part)))
   expect boxes.all(box => holds(window, box)) and not tab.overflows_horizontally(css("html"))
-  expect_apart(boxes)
+  expect_apart(boxes + tab.bounding_boxes(css(".current > *")))
   expect is_inside(tab, css(".moves, .par"), css(".intro"))
   expect is_inside(tab, css("svg.play, .foothold, .lane-end, .climber, .pot"), css(".picture"))
 
@@ -374,8 +374,8 @@ test "sideways, every pot is played on one screen, in either unit" {
 
 test "sideways, the longest refusal fits, under the news of a refused link" {
   set_time_limit(240s)
-  tab = open_sized(667, 340)
-  tab.click(to_pounds)
+  tab = open_phone_in_pounds()
+  tab.resize(667, 340)
   choose_level(tab, "The Grand Handi")
   for step in levels.all[9].route[..25] { play(tab, "{step.person.name} {step.direction.arrow}") }
   play(tab, "raju ←→←↙, nisha ←, chotu ←, meera →, kavya ↖")

@@ -23,6 +23,6 @@ h3, p { margin: 0 }
 .own-pot .choice { flex: 1; min-width: 0 }
 .total { align-self: center; margin-inline-end: auto }
 
-@media (width < 900px) {
+@media (width < 900px) or (height < 500px) {
   .current { grid-area: picker; margin-bottom: 0.25rem }
 }

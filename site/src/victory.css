@@ -17,7 +17,7 @@ p { margin: 0.2rem 0 0.7rem }
 .buttons { display: flex; align-items: center; justify-content: center; gap: 0.6rem }
 
 /* On a phone the card takes the place of the story, and has its stars beside its heading. */
-@media (width < 900px) {
+@media (width < 900px) or (height < 500px) {
   .victory {
     grid-area: brief;
     display: flex;
