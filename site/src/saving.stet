@@ -13,9 +13,9 @@ import ./shelf { Shelf }
 
 const shelf_key = "shelf"
 
-// These files hold the saves' revisions. Unlike the saves, they're read straight from the disk. A
-// pending change's stamp counts as a revision of the first, which passes it on taking the change
-// in.
+// These files hold the saves' revisions. Unlike the saves, they're read straight from the disk. The
+// first may hold a pending change's stamp instead, so a save that takes it in gets a higher
+// revision.
 const revision_file = "revision"
 const shelf_revision_file = "shelf-revision"
 
@@ -156,6 +156,7 @@ pub fn request(wanted: Change) -> Bool {
   true
 }
 
+// Moves the pending changes into the saves, and then any that couldn't be stored by themselves.
 fn take_in(take unstored: List<Change> = []) {
   read_again()
   if pending.entries.is_empty() and unstored.is_empty() { return }
