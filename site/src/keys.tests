@@ -1,6 +1,8 @@
-import test_tabs { BrowserTab, css, role }
+import test_tabs { css, role }
 import ./levels
-import ./playing { choose_level, highlighted, moves, news, open_quiet_tab, pick, picked, play }
+import ./playing {
+  choose_level, highlighted, hold, moves, news, open_quiet_tab, pick, picked, play,
+}
 
 with test_tabs
 
@@ -56,12 +58,6 @@ test "Hint and Restart have keys, and Undo's does nothing before the first move"
   expect moves(tab) == "1"
   tab.press("shift+r")
   expect moves(tab) == "0"
-}
-
-fn hold(tab: BrowserTab, key: Str) {
-  tab.key_down(key)
-  for _ in 0..3 { tab.key_repeat(key) }
-  tab.key_up(key)
 }
 
 test "holding Enter on an arrow makes one move" {

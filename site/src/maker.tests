@@ -1,7 +1,7 @@
 import test_tabs { BrowserTab, css, role, wait }
 import ./playing {
-  choose_level, fill_in, hang, moves, news, open_list, open_maker, open_quiet_tab, par, pick, play,
-  team, title, your_pots,
+  choose_level, edit_draft, fill_in, hang, hold, moves, news, open_list, open_maker, open_quiet_tab,
+  par, pick, play, team, title, your_pots,
 }
 import ./samples { design, full_shelf, numbered, our_lane, six_moves }
 
@@ -141,11 +141,6 @@ test "the lane is drawn as it changes, even while the maker would refuse it" {
   expect tab.count(css(".sketch.evening")) == 1 and tab.count(css(".stage.morning")) == 1
 }
 
-fn edit_draft(tab: BrowserTab, name: Str) {
-  open_list(tab)
-  tab.click("Edit {name}")
-}
-
 test "a draft that can't be finished is met with the offer to edit it, and editing clears its game" {
   set_time_limit(120s)
   tab = open_quiet_tab()
@@ -231,8 +226,6 @@ test "an Enter that's held on Make a pot opens the maker, and doesn't go on to h
   tab = open_quiet_tab()
   open_list(tab)
   tab.focus("Make a pot")
-  tab.key_down("enter")
-  for _ in 0..3 { tab.key_repeat("enter") }
-  tab.key_up("enter")
+  hold(tab, "enter")
   expect tab.is_visible("Hang it") and tab.stored(:unsent, "shelf") is none
 }

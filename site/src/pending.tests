@@ -1,24 +1,15 @@
 import test_tabs { BrowserTab, css, open_tab, role, wait }
-import ./playing { hang, moves, open_list, open_quiet_tab, play, title, your_pots }
+import ./playing {
+  delete_pot, hang, moves, open_list, open_quiet_tab, pending_keys, play, title, your_pots,
+}
 import ./samples { four_moves, full_shelf, link_b, numbered, our_lane, with_par }
 
 with test_tabs
-
-fn pending_keys(tab: BrowserTab) -> List<Text> {
-  tab.stored_keys(:unsent).filter(key => key.starts_with(prefix))
-}
 
 // Another tab's link to "Pot `number`".
 fn receive_at(tab: BrowserTab, stamp: Int, number: Int) {
   sent = Change.receive(with_par(numbered(number), four_moves))
   tab.store(:unsent, "{prefix}{stamp}/other", json.encode(sent))
-}
-
-fn delete(tab: BrowserTab, name: Str) {
-  open_list(tab)
-  tab.click("Delete {name}")
-  tab.click(css("dialog.confirm button", text: "Delete"))
-  tab.click("Close")
 }
 
 test "a move takes the pending changes into the saves, and leaves none behind" {
@@ -37,7 +28,7 @@ test "a link that turns out to have lost the last place is refused, and doesn't 
   set_time_limit(240s)
   tab = open_quiet_tab()
   tab.store(:unsent, "shelf", full_shelf())
-  delete(tab, "Pot 0")
+  delete_pot(tab, "Pot 0")
   play(tab, "chotu ↗")
   tab.visit(link_b)
   expect title(tab) == "Our Lane" and tab.address() == "/"
@@ -48,7 +39,7 @@ test "a link that turns out to have lost the last place is refused, and doesn't 
   expect title(tab) == "Pot 50"
   tab.reload()
   tab.click("Dismiss")
-  delete(tab, "Pot 1")
+  delete_pot(tab, "Pot 1")
   open_list(tab)
   expect tab.count(css(".own-pot")) == 49 and not tab.is_visible("Our Lane")
 }
@@ -56,7 +47,7 @@ test "a link that turns out to have lost the last place is refused, and doesn't 
 test "a link's tab says nothing when its pot is deleted, and doesn't bring it back" {
   set_time_limit(120s)
   tab = open_tab(link_b)
-  delete(open_quiet_tab(), "Our Lane")
+  delete_pot(open_quiet_tab(), "Our Lane")
   expect tab.count(role(:alert)) == 0 and tab.address() == "/" and your_pots(tab) == []
 }
 
@@ -64,7 +55,7 @@ test "a deletion comes after a link, even if the clock has been put back since" 
   set_time_limit(120s)
   tab = open_quiet_tab()
   receive_at(tab, 9_000_000_000_000, 0)
-  delete(tab, "Pot 0")
+  delete_pot(tab, "Pot 0")
   tab.reload()
   expect your_pots(tab) == []
 }
@@ -87,7 +78,7 @@ test "with no room to save, each change is made just once, and what was pending 
   set_time_limit(120s)
   tab = open_quiet_tab()
   tab.visit(link_b)
-  delete(tab, "Our Lane")
+  delete_pot(tab, "Our Lane")
   hang(tab, our_lane)
   tab.set_storage_full(true)
   play(tab, "raju ↗→")

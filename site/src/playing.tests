@@ -21,14 +21,16 @@ pub fn picked(tab: BrowserTab) -> List<Text> { tab.texts(css("[aria-pressed=true
 
 pub fn moves(tab: BrowserTab) -> Text { tab.texts(css(".moves")).join("") }
 
+pub fn open_list(tab: BrowserTab) { tab.click(css(".current button")) }
+
 pub fn choose_level(tab: BrowserTab, title: Str) {
-  tab.click(css(".current button"))
+  open_list(tab)
   tab.click(css(".choice", showing: title))
 }
 
 // With the sound off, a test can run in the simulated browser, which is much quicker.
-pub fn open_quiet_tab(browser: Str = "tab") -> BrowserTab {
-  tab = open_tab("/", browser: browser)
+pub fn open_quiet_tab(address: Str = "/", browser: Str = "tab") -> BrowserTab {
+  tab = open_tab(address, browser: browser)
   if tab.is_visible("Turn sound off") { tab.click("Turn sound off") }
   tab
 }
@@ -39,8 +41,6 @@ pub const to_kilograms = role(:button, "Weights are in lb. Switch to kilograms")
 pub fn par(tab: BrowserTab) -> Text { tab.texts(css(".par")).join("") }
 
 pub fn title(tab: BrowserTab) -> Text { tab.texts(css(".brief h2")).join("") }
-
-pub fn open_list(tab: BrowserTab) { tab.click(css(".current button")) }
 
 // Each row of "Your pots", as in "Our Lane: 2 tiers, par 4, best 6 ★★".
 pub fn your_pots(tab: BrowserTab) -> List<Text> {
@@ -74,4 +74,34 @@ pub fn hang(tab: BrowserTab, design: Design) {
   tab.click("Hang it")
 }
 
+pub fn edit_draft(tab: BrowserTab, name: Str) {
+  open_list(tab)
+  tab.click("Edit {name}")
+}
+
+// Presses Delete, and gives that answer when the page asks.
+pub fn delete_pot(tab: BrowserTab, name: Str, answer: Str = "Delete") {
+  open_list(tab)
+  tab.click("Delete {name}")
+  expect tab.is_visible("Delete “{name}”?")
+  tab.click(css("dialog.confirm button", text: answer))
+  tab.click("Close")
+}
+
 pub fn team(tab: BrowserTab) -> List<Text> { tab.texts(css(".climber .name")) }
+
+// Keeps a key down for long enough that it repeats.
+pub fn hold(tab: BrowserTab, key: Str) {
+  tab.key_down(key)
+  for _ in 0..3 { tab.key_repeat(key) }
+  tab.key_up(key)
+}
+
+// The text under each key where games and pots are kept, whether in a save or a pending change.
+pub fn everything_stored(tab: BrowserTab) -> Map<Text, Text?> {
+  Map.of(tab.stored_keys(:unsent), key => (key, tab.stored(:unsent, key)))
+}
+
+pub fn pending_keys(tab: BrowserTab) -> List<Text> {
+  tab.stored_keys(:unsent).filter(key => key.starts_with("pending/"))
+}

@@ -1,8 +1,8 @@
-import test_tabs { BrowserTab, css, open_tab, role, wait }
+import test_tabs { css, open_tab, role, wait }
 import ./designs { Design }
 import ./playing {
-  choose_level, hang, moves, news, open_list, open_maker, open_quiet_tab, par, play, title,
-  your_pots,
+  choose_level, delete_pot, hang, moves, news, open_list, open_maker, open_quiet_tab, par, play,
+  title, your_pots,
 }
 import ./samples { full_shelf, link_a, link_b, our_lane, six_moves }
 
@@ -10,15 +10,9 @@ with test_tabs
 
 const refused = "That link can't be used. It may have been cut short or changed."
 
-fn open_quietly(link: Str) -> BrowserTab {
-  tab = open_tab(link)
-  if tab.is_visible("Turn sound off") { tab.click("Turn sound off") }
-  tab
-}
-
 test "a link adds its pot, hints follow its route, and a later link can only lower the par" {
   set_time_limit(120s)
-  tab = open_quietly(link_a)
+  tab = open_quiet_tab(address: link_a)
   expect title(tab) == "Our Lane" and moves(tab) == "0" and par(tab) == "6"
   expect your_pots(tab) == ["Our Lane: 2 tiers, par 6"]
   for step in [
@@ -44,17 +38,14 @@ test "a link adds its pot, hints follow its route, and a later link can only low
 
 test "a received pot is the same as one that's made like it, and stays deleted through a reload" {
   set_time_limit(120s)
-  tab = open_quietly(link_b)
+  tab = open_quiet_tab(address: link_b)
   play(tab, six_moves)
   expect your_pots(tab) == ["Our Lane: 2 tiers, par 4, best 6 ★★"]
   open_maker(tab)
   tab.type("Title", "Other")
   tab.click("Hang it")
   expect title(tab) == "Our Lane" and your_pots(tab) == ["Our Lane: 2 tiers, par 4, best 6 ★★"]
-  open_list(tab)
-  tab.click("Delete Our Lane")
-  tab.click(css("dialog.confirm button", text: "Delete"))
-  tab.click("Close")
+  delete_pot(tab, "Our Lane")
   expect tab.is_visible("Pot 1 of 10") and your_pots(tab) == []
   tab.reload()
   expect tab.is_visible("Pot 1 of 10") and your_pots(tab) == []
@@ -65,10 +56,10 @@ test "a link gives a draft its par, keeps its title and game, and ends a hint th
   tab = open_quiet_tab()
   hang(tab, Design { ..our_lane, title: "Mine" })
   play(tab, "raju ↗")
-  _ = open_quietly(link_a)
+  _ = open_quiet_tab(address: link_a)
   tab.click("Hint")
   expect news(tab) == "Move Meera right. The coach can finish in 5 moves."
-  _ = open_quietly(link_b)
+  _ = open_quiet_tab(address: link_b)
   expect your_pots(tab) == ["Mine: 2 tiers, par 4"] and moves(tab) == "1"
   tab.click("Hint")
   expect news(tab) == "Move Raju right. The coach can finish in 3 moves."
@@ -104,7 +95,7 @@ test "a bad link is refused, and changes nothing" {
 
 test "a refusal outlasts a refused step, another pot and a reload, until a move or a good link" {
   set_time_limit(120s)
-  tab = open_quietly("/#pot=")
+  tab = open_quiet_tab(address: "/#pot=")
   play(tab, "ganpat ↖")
   choose_level(tab, "Wrong Way Round")
   tab.reload()

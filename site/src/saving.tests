@@ -1,5 +1,5 @@
 import test_tabs { BrowserTab, TabStorageArea, css, open_blank_tab, wait }
-import ./playing { choose_level, moves, open_quiet_tab, play }
+import ./playing { choose_level, moves, open_list, open_quiet_tab, play }
 
 with test_tabs
 
@@ -19,7 +19,7 @@ fn open_with_earlier_save(text: Str) -> BrowserTab {
 
 // The stars of the first two pots.
 fn stars(tab: BrowserTab) -> List<Int> {
-  tab.click(css(".current button"))
+  open_list(tab)
   earned = [1, 2].map(number => tab.count(css(".choice:nth-child({number}) .earned")))
   tab.click("Close")
   earned

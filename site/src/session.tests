@@ -1,7 +1,7 @@
 // Playing and keeping the player's own pots.
 import test_tabs { BrowserTab, css, role, wait }
 import ./playing {
-  choose_level, hang, moves, open_list, open_quiet_tab, par, play, title, your_pots,
+  choose_level, delete_pot, hang, moves, open_list, open_quiet_tab, par, play, title, your_pots,
 }
 import ./samples { four_moves, numbered, our_lane, saved_pot, saved_shelf, six_moves, slow_route }
 
@@ -117,23 +117,15 @@ test "an open tab keeps its pots if they're damaged under it" {
   expect moves(tab) == "2" and par(tab) == "4" and not tab.is_visible(notice)
 }
 
-fn delete_our_lane(tab: BrowserTab, answer: Str) {
-  open_list(tab)
-  tab.click("Delete Our Lane")
-  expect tab.is_visible("Delete “Our Lane”?")
-  tab.click(css("dialog.confirm button", text: answer))
-  tab.click("Close")
-}
-
 test "deleting asks first, takes the game, best and stars, and leaves each tab on pot 1 as it was" {
   set_time_limit(120s)
   (first, second) = (open_quiet_tab(), open_quiet_tab())
   play(first, "chotu ↗→→↘")
   hang(first, our_lane)
   play(first, four_moves)
-  delete_our_lane(first, "Cancel")
+  delete_pot(first, "Our Lane", answer: "Cancel")
   expect your_pots(second) == ["Our Lane: 2 tiers, par 4, best 4 ★★★"]
-  delete_our_lane(first, "Delete")
+  delete_pot(first, "Our Lane")
   for tab in [first, second] {
     expect tab.is_visible("Pot 1 of 10") and moves(tab) == "4" and your_pots(tab) == []
   }
@@ -147,7 +139,7 @@ test "deleting one pot leaves the player in another" {
   tab = open_saved(saved_pot)
   hang(tab, numbered(0))
   play(tab, "raju ↗")
-  delete_our_lane(tab, "Delete")
+  delete_pot(tab, "Our Lane")
   expect title(tab) == "Pot 0" and tab.is_visible("Your pot 1") and moves(tab) == "1"
 }
 

@@ -1,6 +1,8 @@
 // After a crash, the newest save can take longer to come back than the page will wait for it.
 import test_tabs { BrowserTab, css, role, wait }
-import ./playing { choose_level, hang, moves, open_quiet_tab, play, title, your_pots }
+import ./playing {
+  choose_level, everything_stored, hang, moves, open_list, open_quiet_tab, play, title, your_pots,
+}
 import ./samples { link_b, numbered }
 
 with test_tabs
@@ -20,7 +22,7 @@ fn Lost.crash(self, tab: BrowserTab) -> Setback {
     play(tab, "raju ↗")
   }
 
-  before = Map.of(tab.stored_keys(:unsent), key => (key, tab.stored(:unsent, key)))
+  before = everything_stored(tab)
   match self {
     :win => play(tab, "chotu →→↘")
     :own_win => play(tab, "raju →→↘")
@@ -45,7 +47,7 @@ fn come_back(tab: BrowserTab, setback: Setback) {
 fn Lost.is_back(self, tab: BrowserTab) -> Bool {
   match self {
     :win => {
-      tab.click(css(".current button"))
+      open_list(tab)
       tab.count(css(".choices .choice:nth-child(1) .earned")) == 3
     }
     :own_win => your_pots(tab).has("Pot 0: 2 tiers, par 4, best 4 ★★★")

@@ -2,17 +2,16 @@
 // that it hears nothing of the others, and their writes are then put together.
 import test_tabs { BrowserTab, css }
 import ./links
-import ./playing { choose_level, fill_in, hang, open_list, open_quiet_tab, play, your_pots }
+import ./playing {
+  choose_level, delete_pot, edit_draft, everything_stored, fill_in, hang, open_list, open_quiet_tab,
+  play, your_pots,
+}
 import ./samples { four_moves, link_a, link_b, numbered, with_par }
 
 with test_tabs
 
 // A key's text, or none if it was removed.
 type Writes = Map<Text, Text?>
-
-fn everything_stored(tab: BrowserTab) -> Writes {
-  Map.of(tab.stored_keys(:unsent), key => (key, tab.stored(:unsent, key)))
-}
 
 // Opens the page on just these writes, made in this order.
 fn open_on(tab: BrowserTab, all: [Writes]) {
@@ -47,16 +46,11 @@ fn Act.perform(self, tab: BrowserTab) {
     :better_link => tab.visit(link_b)
     :hang => hang(tab, numbered(5))
     :edit_draft => {
-      open_list(tab)
-      tab.click("Edit Pot 0")
+      edit_draft(tab, "Pot 0")
       fill_in(tab, numbered(6))
       tab.click("Hang it")
     }
-    :delete => {
-      open_list(tab)
-      tab.click("Delete Pot 2")
-      tab.click(css("dialog.confirm button", text: "Delete"))
-    }
+    :delete => delete_pot(tab, "Pot 2")
     :win_own => {
       choose_level(tab, "Pot 1")
       play(tab, four_moves)

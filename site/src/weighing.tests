@@ -1,8 +1,8 @@
 import test_tabs { BrowserTab, css, open_tab, role, wait }
 import ./levels
 import ./playing {
-  choose_level, hang, highlighted, moves, news, open_maker, open_quiet_tab, par, pick, picked, play,
-  to_kilograms, to_pounds, your_pots,
+  choose_level, hang, highlighted, hold, moves, news, open_maker, open_quiet_tab, par, pick, picked,
+  play, to_kilograms, to_pounds, your_pots,
 }
 import ./samples { our_lane, six_moves }
 
@@ -171,9 +171,7 @@ test "the keyboard reaches the button, and a held key switches once" {
   key = each("enter", "space")
   tab.press_in("Turn sound on", "shift+tab")
   expect tab.is_focused(to_pounds)
-  tab.key_down(key)
-  for _ in 0..3 { tab.key_repeat(key) }
-  tab.key_up(key)
+  hold(tab, key)
   expect tab.is_focused(to_kilograms) and shirts(tab) == ["53", "185", "167"]
 }
 
