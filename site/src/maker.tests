@@ -1,7 +1,7 @@
 import test_tabs { BrowserTab, css, role, wait }
 import ./playing {
-  choose_level, edit_draft, fill_in, hang, hold, moves, news, open_list, open_maker, open_quiet_tab,
-  par, pick, play, team, title, your_pots,
+  choose_level, edit_draft, everything_stored, fill_in, hang, hold, moves, news, open_list,
+  open_maker, open_quiet_tab, par, pick, play, team, title, your_pots,
 }
 import ./samples { design, full_shelf, numbered, our_lane, six_moves }
 
@@ -18,7 +18,7 @@ test "the maker opens on a copy of the pot's starting lineup, and Cancel changes
   tab = open_quiet_tab()
   choose_level(tab, "The Cow Won't Move")
   play(tab, "meera ↗, yusuf ←")
-  saved = tab.stored(:unsent, "save")
+  before = everything_stored(tab)
   open_maker(tab)
   expect shown_places(tab) == "empty ganpat nisha cow meera yusuf"
   expect ["Title", "Sky", "Tiers", "Base"].map(field => tab.value(field))
@@ -27,7 +27,7 @@ test "the maker opens on a copy of the pot's starting lineup, and Cancel changes
   fill_in(tab, our_lane)
   if each(false, true) { tab.click("Cancel") } else { tab.press("escape") }
   expect not tab.is_visible("Hang it") and your_pots(tab) == [] and moves(tab) == "2"
-  expect tab.stored(:unsent, "save") == saved and tab.stored(:unsent, "shelf") is none
+  expect everything_stored(tab) == before
 }
 
 test "a copy of one of the ten is a separate pot" {
@@ -61,7 +61,7 @@ test "a refusal gives its reason and keeps the work, and a title is shown as it 
     tab.click("Hang it")
     expect reason(tab) == expected and tab.value("Title") == refused.title
     expect shown_places(tab) == refused.setup.places.map(place => place.name()).join(" ")
-    expect tab.stored(:unsent, "shelf") is none
+    expect everything_stored(tab).is_empty()
   }
 
   fill_in(tab, design("raju yusuf meera cow", 2, 2, title: "<b>Ganesh & Co</b>"))
@@ -111,9 +111,10 @@ test "at 50 pots a new one is refused, and the work is kept" {
   set_time_limit(120s)
   tab = open_quiet_tab()
   tab.store(:unsent, "shelf", full_shelf())
+  before = everything_stored(tab)
   hang(tab, our_lane)
   expect reason(tab) == "You have 50 pots, which is the most. Delete one to make room."
-  expect shown_places(tab) == "raju yusuf meera empty"
+  expect shown_places(tab) == "raju yusuf meera empty" and everything_stored(tab) == before
   fill_in(tab, numbered(7))
   tab.click("Hang it")
   expect tab.is_visible("Your pot 8")
@@ -227,5 +228,5 @@ test "an Enter that's held on Make a pot opens the maker, and doesn't go on to h
   open_list(tab)
   tab.focus("Make a pot")
   hold(tab, "enter")
-  expect tab.is_visible("Hang it") and tab.stored(:unsent, "shelf") is none
+  expect tab.is_visible("Hang it") and everything_stored(tab).is_empty()
 }

@@ -1,6 +1,7 @@
 import test_tabs { BrowserTab, css, open_tab, role, wait }
 import ./playing {
-  delete_pot, hang, moves, open_list, open_quiet_tab, pending_keys, play, title, your_pots,
+  delete_pot, everything_stored, hang, moves, open_list, open_maker, open_quiet_tab, pending_keys,
+  play, title, your_pots,
 }
 import ./samples { four_moves, full_shelf, link_b, numbered, our_lane, with_par }
 
@@ -22,6 +23,25 @@ test "a move takes the pending changes into the saves, and leaves none behind" {
   tab.reload()
   expect pending_keys(tab) == [] and title(tab) == "Our Lane" and moves(tab) == "1"
   expect your_pots(tab) == ["Pot 0: 2 tiers, Draft", "Our Lane: 2 tiers, par 4"]
+}
+
+test "a refused design, Cancel and a refused link leave nothing pending, and the saves as they were" {
+  set_time_limit(120s)
+  tab = open_quiet_tab()
+  play(tab, "chotu ↗")
+  before = everything_stored(tab)
+  expect before.has("save") and pending_keys(tab) == []
+  open_maker(tab)
+  tab.type("Tiers", "3")
+  tab.click("Hang it")
+  expect tab.texts(role(:alert)) == ["A pyramid of 3 tiers takes at least 6 people."]
+  expect everything_stored(tab) == before
+  tab.click("Cancel")
+  expect everything_stored(tab) == before
+  tab.visit("/#pot=1.UDA")
+  expect tab.texts(role(:alert))
+    == ["That link can't be used. It may have been cut short or changed."]
+  expect everything_stored(tab) == before
 }
 
 test "a link that turns out to have lost the last place is refused, and doesn't come in later" {

@@ -1,8 +1,8 @@
 import test_tabs { css, open_tab, role, wait }
 import ./designs { Design }
 import ./playing {
-  choose_level, delete_pot, hang, moves, news, open_list, open_maker, open_quiet_tab, par, play,
-  title, your_pots,
+  choose_level, delete_pot, everything_stored, hang, moves, news, open_list, open_maker,
+  open_quiet_tab, par, play, title, your_pots,
 }
 import ./samples { full_shelf, link_a, link_b, our_lane, six_moves }
 
@@ -71,7 +71,7 @@ test "a bad link is refused, and changes nothing" {
   play(tab, "chotu ↗→→↘")
   tab.click("Next pot")
   play(tab, "tara ↖")
-  saved = tab.stored(:unsent, "save")
+  before = everything_stored(tab)
   for link in [
     link_b.first_bytes(link_b.size - 5),
     link_b.replace("r9r6r6r3", "r9r6"),
@@ -83,7 +83,7 @@ test "a bad link is refused, and changes nothing" {
     expect tab.texts(role(:alert)) == [refused]
       and tab.is_visible("Pot 2 of 10")
       and moves(tab) == "1"
-    expect tab.stored(:unsent, "save") == saved and tab.stored(:unsent, "shelf") is none
+    expect everything_stored(tab) == before
     tab.click("Dismiss")
     expect not tab.is_visible(refused)
   }
@@ -110,11 +110,12 @@ test "at 50 pots, a link to a new one is refused with the reason" {
   set_time_limit(120s)
   tab = open_quiet_tab()
   tab.store(:unsent, "shelf", full_shelf())
+  before = everything_stored(tab)
   tab.visit(link_b)
   expect tab.texts(role(:alert)) == [
     "That link's pot wasn't added. You have 50 pots, which is the most. Delete one to make room.",
   ]
-  expect tab.is_visible("Pot 1 of 10") and tab.stored(:unsent, "shelf") == full_shelf()
+  expect tab.is_visible("Pot 1 of 10") and everything_stored(tab) == before
 }
 
 test "after a crash, a link waits for the newest pots, and doesn't save over them" {
