@@ -185,3 +185,28 @@ test "the notice goes, and the text stays, if there's no room to save" {
   expect moves(tab) == "2" and not tab.is_visible(notice)
   expect tab.stored(:unsent, "save") == damaged
 }
+
+test "a saved game is cut short at a step that the rules refuse" {
+  tab = open_quiet_tab()
+  play(tab, "chotu ↗→→")
+  text = tab.stored(:unsent, "save") else panic("nothing was saved")
+  tab.store(:unsent, "save", text.replace(`"right"`, `"up_left"`))
+  tab.reload()
+  expect moves(tab) == "1"
+  play(tab, "chotu →")
+  expect moves(tab) == "2"
+}
+
+test "the game can be played if what's saved is nonsense, or if nothing can be saved" {
+  tab = open_blank_tab()
+  tab.store(:local, "progress", "nonsense")
+  tab.visit("/")
+  tab.click("Turn sound off")
+  tab.set_storage_full(each(false, true))
+  play(tab, "chotu ↗→")
+  expect moves(tab) == "2"
+  tab.click("Undo")
+  expect moves(tab) == "1"
+  tab.click("Restart")
+  expect moves(tab) == "0"
+}
