@@ -5,16 +5,7 @@ import { describe, test } from "node:test"
 import { afterFirstWrite, killAndRestart, withBrowser } from "./support/chromium.mjs"
 
 // What the page says about the game, and about every pot's best.
-async function progressShown(browser) {
-  await browser.click(".current button")
-  await browser.shows(".choice")
-  const shown = await browser.run(() =>
-    [...document.querySelectorAll(".current, .moves, tbody tr, .choice small")].map(it => it.textContent)
-  )
-
-  await browser.click("dialog[open] footer button")
-  return shown
-}
+const progressShown = browser => browser.readList(".current, .moves, tbody tr, .choice small")
 
 // Another tab keeps each of the site's databases busy for that many milliseconds.
 async function holdUpDatabases(browser, time) {
@@ -60,7 +51,7 @@ describe("a killed browser", { concurrency: 4 }, () => {
     await browser.open()
     await browser.shows(".victory h2", "All down in 4 moves!")
     assert.equal(await browser.count(".current .earned"), 3)
-    await browser.click(".current button")
+    await browser.openList()
     await browser.shows(".choice small", "2 tiers, par 4, best 4")
   }))
 
@@ -112,7 +103,7 @@ describe("a killed browser", { concurrency: 4 }, () => {
     await browser.open()
     await browser.shows(".current button", "Pot 2 of 10")
     await browser.shows(".moves", "2")
-    await browser.click(".current button")
+    await browser.openList()
     await browser.shows(".choice small", "2 tiers, par 4, best 4")
   }))
 })

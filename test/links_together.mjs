@@ -15,8 +15,6 @@ const links = [
 
 const noRoom = "That link's pot wasn't added. You have 50 pots, which is the most. Delete one to make room."
 
-const texts = (tab, selector) => tab.run(it => [...document.querySelectorAll(it)].map(it => it.textContent), selector)
-
 async function openTogether(browser, links) {
   const tabs = await Promise.all(links.map(link => browser.newTab(link)))
   for (const tab of tabs) {
@@ -26,14 +24,7 @@ async function openTogether(browser, links) {
   return tabs
 }
 
-// Waits for the list to have that many, since a tab hears of another's save a moment later.
-async function titles(tab, count) {
-  await tab.click(".current button")
-  await tab.until(count => document.querySelectorAll(".own-pot").length === count, count)
-  const shown = await texts(tab, ".own-pot strong")
-  await tab.click("dialog[open] > footer button")
-  return shown.sort()
-}
+const titles = async (tab, count) => (await tab.readList(".own-pot strong", count)).sort()
 
 test("five links are all kept, in each of ten tries", async () => {
   for (let tries = 0; tries < 10; tries++) {
@@ -48,9 +39,7 @@ test("five links are all kept, in each of ten tries", async () => {
 
 test("one of the five stays deleted when each of their tabs is reloaded", () => withBrowser(async browser => {
   const tabs = await openTogether(browser, links)
-  await tabs[0].click(".current button")
-  await tabs[0].click("[aria-label='Delete P1']")
-  await tabs[0].click(".confirm .danger")
+  await tabs[0].deletePot("P1")
   for (const tab of tabs) {
     await tab.reload()
     assert.deepEqual(await titles(tab, 4), ["P0", "P2", "P3", "P4"])
@@ -59,19 +48,17 @@ test("one of the five stays deleted when each of their tabs is reloaded", () => 
 
 test("with 49 pots, one of two links is kept, and the other's tab says why it wasn't", () => withBrowser(async browser => {
   const lasts = ["farah", "sachin", "kavya", "dev", "nisha", "tara", "omkar"]
-  const pots = lasts.flatMap(person => Array.from({ length: 7 }, (_, gap) => {
-    const places = [{ person: "raju" }, { person: "yusuf" }, { person: "meera" }, ...Array(gap).fill("empty"), { person }]
-    return { design: { title: "Saved", sky: "noon", setup: { places, tiers: 2, base: 1 } }, route: "", steps: "", stars: 0 }
-  }))
+  await browser.storeShelf(lasts.flatMap(last => Array.from({ length: 7 }, (_, gap) => {
+    return { title: "Saved", places: ["raju", "yusuf", "meera", ...Array(gap).fill("empty"), last] }
+  })))
 
-  await browser.store("shelf", JSON.stringify({ shelf: { pots }, revision: 1, has_notice: false }))
   const tabs = await openTogether(browser, links.slice(0, 2))
   await browser.open()
   const [kept, ...others] = await titles(browser, 50)
   assert.deepEqual(others, Array(49).fill("Saved"))
   const [winner, loser] = { P0: tabs, P1: tabs.toReversed() }[kept]
   await loser.shows("[role=alert]", noRoom)
-  assert.deepEqual(await texts(winner, "[role=alert]"), [])
+  assert.deepEqual(await winner.texts("[role=alert]"), [])
 }))
 
 test("a win that's made just as a link's tab saves is kept, and so is the link", () => withBrowser(async browser => {
@@ -98,6 +85,6 @@ test("a win that's made just as a link's tab saves is kept, and so is the link",
   await browser.shows(".brief h2", "P0")
   await browser.reload()
   assert.deepEqual(await titles(browser, 1), ["P0"])
-  await browser.click(".current button")
+  await browser.openList()
   assert.equal(await browser.count(".choices .choice:nth-child(1) .earned"), 3)
 }))

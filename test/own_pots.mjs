@@ -14,38 +14,18 @@ const ourLane = {
 // The page wrote this before it had a maker.
 const saveWithNoPots = `{"progress":{"level_id":"wrong-way-round","routes":{"first-steps":[{"person":"chotu","direction":"up_right"},{"person":"chotu","direction":"right"},{"person":"chotu","direction":"right"},{"person":"chotu","direction":"down_right"}],"wrong-way-round":[{"person":"tara","direction":"up_left"}]},"fewest_moves":{"first-steps":4}},"revision":6,"taken_in":{"level_id":"","routes":{},"fewest_moves":{}},"has_notice":false}`
 
-async function clickInList(browser, selector) {
-  await browser.click(".current button")
-  await browser.click(selector)
-}
-
-async function hangOurLane(browser) {
-  await clickInList(browser, ".own header button")
-  await browser.hang(ourLane)
-}
-
-async function potsShown(browser) {
-  await browser.click(".current button")
-  await browser.shows(".own")
-  const shown = await browser.run(() =>
-    [...document.querySelectorAll(".brief h2, .moves, .par, .own-pot")].map(it => it.textContent)
-  )
-
-  await browser.click("dialog[open] > footer button")
-  return shown
-}
+const potsShown = browser => browser.readList(".brief h2, .moves, .par, .own-pot")
 
 // The ways to change a draft, other than by playing it.
 const changes = {
   "an edit": async browser => {
-    await clickInList(browser, "[aria-label='Edit Our Lane']")
+    await browser.clickInList("[aria-label='Edit Our Lane']")
     await browser.hang({ "Title": "Edited", "Place 4": "cow" })
   },
   "a deletion": async browser => {
-    await clickInList(browser, "[aria-label='Delete Our Lane']")
-    await browser.click(".confirm .danger")
+    await browser.deletePot("Our Lane")
     await browser.shows(".current button", "Pot 1 of 10")
-    await browser.click("dialog[open] > footer button")
+    await browser.closeList()
   },
   "links that were put in the address bar": async browser => {
     for (const [link, par] of [[linkA, "6"], [linkB, "4"]]) {
@@ -60,12 +40,12 @@ describe("a killed browser", { concurrency: 4 }, () => {
     await browser.store("save", saveWithNoPots)
     await browser.open()
     await afterFirstWrite()
-    await hangOurLane(browser)
+    await browser.makePot(ourLane)
     await browser.play("Raju ↗→→↘")
     await killAndRestart(browser)
     await browser.open()
     await browser.shows(".brief h2", "Our Lane")
-    await browser.click(".current button")
+    await browser.openList()
     await browser.shows(".own-pot small", "2 tiers, par 4, best 4")
     assert.equal(await browser.count(".own-pot .earned"), 3)
     await browser.shows(".total", "3 of 30 stars")
@@ -78,7 +58,7 @@ describe("a killed browser", { concurrency: 4 }, () => {
   for (const [name, change] of Object.entries(changes)) {
     test(`keeps ${name}`, () => withBrowser(async browser => {
       await browser.open()
-      await hangOurLane(browser)
+      await browser.makePot(ourLane)
       await browser.play("Raju ↗")
       const before = await potsShown(browser)
       await afterFirstWrite()
@@ -96,12 +76,11 @@ test("the 50th pot comes by the longest link, among 49 with the longest pars", (
   const route = `${"c9c1".repeat(248)}c9c6c4c1`
   const lasts = ["farah", "sachin", "kavya", "dev", "nisha", "raju", "tara", "omkar"]
   const pots = lasts.flatMap(one => lasts.filter(other => other !== one).map(other => {
-    const team = ["chotu", "bhima", "ganpat", "lata", "yusuf", "meera", "arjun", one, other]
-    const setup = { places: [...team.map(person => ({ person })), "cow"], tiers: 2, base: 1 }
-    return { design: { title: "W".repeat(30), sky: "noon", setup }, route, steps: route, best: 500, stars: 3 }
+    const places = ["chotu", "bhima", "ganpat", "lata", "yusuf", "meera", "arjun", one, other, "cow"]
+    return { title: "W".repeat(30), places, route, steps: route, best: 500, stars: 3 }
   }))
 
-  await browser.store("shelf", JSON.stringify({ shelf: { pots: pots.slice(0, 49) }, revision: 1, has_notice: false }))
+  await browser.storeShelf(pots.slice(0, 49))
   const title = Buffer.from("🎉".repeat(30)).toString("base64url")
   await browser.open(`#pot=1.${title}.night.2.1.cbglymafsk.${route}`)
   await browser.shows(".current button", "Your pot 50")
@@ -110,7 +89,7 @@ test("the 50th pot comes by the longest link, among 49 with the longest pars", (
   await browser.shows(".ground-total", "On the ground: 1386 lb. The team weighs 1386 lb.")
   await browser.play("Chotu ↗→←↙")
   await browser.shows(".par", "4")
-  await browser.click(".current button")
+  await browser.openList()
   await browser.shows(".own-pot small", "2 tiers, par 500, best 500")
   assert.equal(await browser.count(".own-pot"), 50)
 }))

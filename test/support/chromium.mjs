@@ -132,6 +132,17 @@ class Browser {
   // Puts a text where the page keeps its saves.
   store(key, text) { return this.run((key, text) => localStorage.setItem(`stet-account/:unsent/${key}`, text), key, text) }
 
+  // Saves these as the player's own pots. Each has two tiers on places 2 and 3, under a noon sky, and
+  // is a draft with no game unless it has a `route` or `steps`.
+  storeShelf(pots) {
+    const saved = pots.map(({ title, places, ...played }) => {
+      const setup = { places: places.map(name => ["empty", "cow"].includes(name) ? name : { person: name }), tiers: 2, base: 1 }
+      return { design: { title, sky: "noon", setup }, route: "", steps: "", stars: 0, ...played }
+    })
+
+    return this.store("shelf", JSON.stringify({ shelf: { pots: saved }, revision: 1, has_notice: false }))
+  }
+
   resize(width, height) {
     return this.send("Emulation.setDeviceMetricsOverride", { width, height, deviceScaleFactor: 1, mobile: false })
   }
@@ -158,6 +169,8 @@ class Browser {
   }
 
   count(selector) { return this.run(selector => document.querySelectorAll(selector).length, selector) }
+
+  texts(selector) { return this.run(selector => [...document.querySelectorAll(selector)].map(it => it.textContent), selector) }
 
   async click(selector) {
     await this.shows(selector)
@@ -190,10 +203,42 @@ class Browser {
     return Array.from({ length: bytes.length / 4 }, (_, i) => [bytes[4 * i], bytes[4 * i + 1], bytes[4 * i + 2]])
   }
 
-  async choosePot(number) {
+  async openList() {
     await this.click(".current button")
-    await this.click(`.choice:nth-child(${number})`)
+    await this.shows(".own")
+  }
+
+  closeList() { return this.click("dialog[aria-label='Choose a pot'] > footer button") }
+
+  async clickInList(selector) {
+    await this.openList()
+    await this.click(selector)
+  }
+
+  // The text of each match while the list of pots is open. With a `count`, it first waits for that
+  // many, since a tab hears of another's save a moment later.
+  async readList(selector, count) {
+    await this.openList()
+    if (count) await this.until((selector, count) => document.querySelectorAll(selector).length === count, selector, count)
+    const texts = await this.texts(selector)
+    await this.closeList()
+    return texts
+  }
+
+  async choosePot(number) {
+    await this.clickInList(`.choice:nth-child(${number})`)
     await this.shows(".current button", `Pot ${number} of 10`)
+  }
+
+  // This leaves the list open.
+  async deletePot(title) {
+    await this.clickInList(`[aria-label='Delete ${title}']`)
+    await this.click(".confirm .danger")
+  }
+
+  async makePot(fields) {
+    await this.clickInList(".own header button")
+    await this.hang(fields)
   }
 
   // Sets the maker's fields, as in { "Title": "Our Lane", "Place 1": "raju" }, and hangs the pot.
