@@ -1,9 +1,9 @@
 import test_tabs { BrowserTab, css, role, wait }
 import ./playing {
-  choose_level, edit_draft, everything_stored, fill_in, hang, hold, moves, news, open_list,
-  open_maker, open_quiet_tab, par, pick, play, team, title, your_pots,
+  choose_level, delete_pot, edit_draft, everything_stored, fill_in, hang, hold, moves, news,
+  open_list, open_maker, open_quiet_tab, par, pick, play, team, title, your_pots,
 }
-import ./samples { design, full_shelf, numbered, our_lane, six_moves }
+import ./samples { design, full_shelf, link_p0, numbered, our_lane, six_moves }
 
 with test_tabs
 
@@ -168,6 +168,10 @@ test "a draft in which nobody can move says to change it, since there's nothing 
   hang(tab, design("tara chotu cow raju", 2, 1))
   expect news(tab)
     == "Nobody can move safely from here. Change the pot, with Edit in the list of pots."
+  tab.click("Hint")
+  wait(1s)
+  expect news(tab)
+    == "The coach found no way to finish, but there may be one. Try it yourself, or edit the pot."
 }
 
 test "an edit keeps a draft's place, and one that's canceled or makes another pot leaves it alone" {
@@ -204,6 +208,21 @@ test "a pot with a par can't be edited, even by a tab that began to while it was
   expect your_pots(second) == ["Our Lane: 2 tiers, par 6, best 6 ★★★", "Pot 0: 2 tiers, Draft"]
   open_list(first)
   expect first.is_visible("Edit Pot 0") and not first.is_visible("Edit Our Lane")
+}
+
+test "an edit of a draft that another tab has deleted is hung as a pot of its own" {
+  set_time_limit(120s)
+  (first, second) = (open_quiet_tab(), open_quiet_tab())
+  open_maker(first)
+  first.type("Title", "Mine")
+  first.click("Hang it")
+  first.visit(link_p0)
+  edit_draft(first, "Mine")
+  delete_pot(second, "Mine")
+  first.type("Title", "Again")
+  first.click("Hang it")
+  expect first.is_visible("Your pot 2")
+  expect your_pots(first) == ["P0: 2 tiers, par 4", "Again: 2 tiers, Draft"]
 }
 
 test "a pot can be made with the keyboard alone" {

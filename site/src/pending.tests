@@ -129,3 +129,41 @@ test "an unreadable change is announced and kept, and costs no other pot" {
   expect not tab.is_visible(notice) and your_pots(tab) == ["Our Lane: 2 tiers, par 4"]
   expect tab.stored(:unsent, "unread.{prefix}1/other") == "nonsense"
 }
+
+// These two are written out by hand, so that no change to the page's types can change them.
+fn setup_text(second: Str) -> Text {
+  `{"places":[{"person":"raju"},{"person":"SECOND"},{"person":"meera"},"empty"],"tiers":2,"base":1}`.replace(
+    "SECOND",
+    second,
+  )
+}
+
+fn pot_text(name: Str, second: Str, route: Str) -> Text {
+  `{"design":{"title":"NAME","sky":"noon","setup":SETUP},"route":"ROUTE","steps":"","stars":0}`
+    .replace("NAME", name)
+    .replace("SETUP", setup_text(second))
+    .replace("ROUTE", route)
+}
+
+test "each kind of change is read from its stored text, and they're made once and in order" {
+  set_time_limit(120s)
+  tab = open_quiet_tab()
+  for i, text in [
+    `{"receive":` + pot_text("P0", "yusuf", "r9r6r6r3") + "}",
+    `{"hang":[` + pot_text("Mine", "lata", "") + ",null]}",
+    `{"hang":[` + pot_text("Ours", "bhima", "") + "," + setup_text("lata") + "]}",
+    `{"receive":` + pot_text("P1", "ganpat", "r9r6r6r3") + "}",
+    `{"delete":` + setup_text("yusuf") + "}",
+    `{"show":"wrong-way-round"}`,
+  ] {
+    tab.store(:unsent, "pending/{i + 1}/a", text, is_heard: false)
+  }
+
+  tab.reload()
+  listed: List<Text> = ["Ours: 2 tiers, Draft", "P1: 2 tiers, par 4"]
+  expect title(tab) == "Wrong Way Round" and tab.count(role(:alert)) == 0
+  expect your_pots(tab) == listed
+  play(tab, "tara ↖")
+  tab.reload()
+  expect moves(tab) == "1" and your_pots(tab) == listed and pending_keys(tab) == []
+}

@@ -1,13 +1,16 @@
 // Helpers for the page tests.
 import test_tabs { BrowserTab, css, open_tab, role }
 import ./designs { Design }
+import ./game { Step }
 import ./levels { read_route }
 
 pub fn pick(tab: BrowserTab, name: Str) { tab.click(role(:button, name)) }
 
 // Clicks through a route such as "chotu ↗→, lata →".
-pub fn play(tab: BrowserTab, route: Str) {
-  for step in read_route(route) {
+pub fn play(tab: BrowserTab, route: Str) { play_steps(tab, read_route(route)) }
+
+pub fn play_steps(tab: BrowserTab, steps: [Step]) {
+  for step in steps {
     pick(tab, step.person.title)
     tab.click("Step {step.direction.words}")
   }

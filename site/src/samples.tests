@@ -51,6 +51,9 @@ pub fn with_par(chosen: Design, route: Str) -> Pot {
 pub const link_a = "/#pot=1.T3VyIExhbmU.morning.2.1.rym0.r9m6m4r6r6r3"
 pub const link_b = "/#pot=1.T3VyIExhbmU.morning.2.1.rym0.r9r6r6r3"
 
+// A pot like Our Lane, with par 4, but called P0 and at noon.
+pub const link_p0 = "/#pot=1.UDA.noon.2.1.rym0.r9r6r6r3"
+
 // Our Lane as it's saved, with par 4, best 6 and three stars, and a game of one move.
 pub const saved_pot = `{"design":{"title":"Our Lane","sky":"morning","setup":{"places":[`
   + `{"person":"raju"},{"person":"yusuf"},{"person":"meera"},"empty"],"tiers":2,"base":1}},`

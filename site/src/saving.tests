@@ -1,4 +1,4 @@
-import test_tabs { BrowserTab, TabStorageArea, css, open_blank_tab, wait }
+import test_tabs { BrowserTab, TabStorageArea, css, open_blank_tab, role, wait }
 import ./playing { choose_level, moves, open_list, open_quiet_tab, play }
 
 with test_tabs
@@ -138,6 +138,20 @@ test "the notice outlasts a refused step, another pot and a reload, until it's d
   expect not tab.is_visible(notice)
   tab.reload()
   expect not tab.is_visible(notice) and stars(tab) == [0, 0]
+}
+
+test "if both saves are unreadable, there's one message, and both texts are kept" {
+  tab = open_quiet_tab()
+  tab.store(:unsent, "save", "nonsense", is_heard: false)
+  tab.store(:unsent, "shelf", "rubbish", is_heard: false)
+  tab.reload()
+  expect tab.texts(role(:alert))
+    == ["Your saved progress and your own pots couldn't be read, so you're starting afresh."]
+  tab.click("Dismiss")
+  tab.reload()
+  expect tab.count(role(:alert)) == 0
+  expect tab.stored(:unsent, "save.unread") == "nonsense"
+  expect tab.stored(:unsent, "shelf.unread") == "rubbish"
 }
 
 test "each unreadable save is announced and kept, and not just the first" {
