@@ -5,7 +5,7 @@ import ./levels { read_route }
 import ./people { Person }
 import ./playing {
   choose_level, fill_in, hang, highlighted, moves, news, open_list, open_maker, open_quiet_tab, par,
-  pick, picked, play, to_kilograms, to_pounds,
+  pick, picked, play, play_steps, to_kilograms, to_pounds,
 }
 import ./samples { design }
 
@@ -17,6 +17,12 @@ fn open_sized(width: Int, height: Int) -> BrowserTab {
   tab.set_reduced_motion(true)
   tab
 }
+
+fn window_of(width: Int, height: Int) -> BoundingBox {
+  BoundingBox { x: 0.0, y: 0.0, width: F64(width), height: F64(height) }
+}
+
+const phone = window_of(390, 660)
 
 fn holds(outer: BoundingBox, box: BoundingBox) -> Bool {
   outer.x <= box.x
@@ -31,17 +37,39 @@ fn is_inside(tab: BrowserTab, target: Str, frame: Str) -> Bool {
   tab.bounding_boxes(target).all(box => holds(outer, box))
 }
 
-fn expect_all_on_one_phone_screen(tab: BrowserTab) {
-  screen = tab.bounding_box(css(".first-screen"))
-  expect (screen.x, screen.y, screen.height) == (0.0, 0.0, 660.0) and screen.width <= 390.0
-  for part in [".picture", ".moves", ".par", ".controls [role=status]", ".picked"] {
-    expect is_inside(tab, css(part), css(".first-screen"))
-  }
+fn expect_apart(boxes: [BoundingBox]) {
+  for i, box in boxes { expect not boxes[..i].any(other => box.overlaps(other)) }
+}
 
-  for part in ["h1", "header button"] { expect is_inside(tab, css(part), css(".first-screen")) }
-  for label in ["Undo", "Restart", "Hint"] { expect is_inside(tab, label, css(".first-screen")) }
-  for part in ["svg.play", ".foothold", ".lane-end", ".climber", ".pot"] {
-    expect is_inside(tab, css(part), css(".picture"))
+// All that's needed for play is in the frame, and neither scrolled out of its panel nor covered.
+fn expect_play_in_view(tab: BrowserTab, frame: BoundingBox) {
+  parts = [".picture", ".moves", ".par", ".controls [role=status]", ".controls button", ".picked"]
+  boxes = parts.flat_map(part => tab.bounding_boxes(css(part)))
+  expect tab.texts(css(".controls button")) == ["Undo", "Restart", "Hint"]
+  expect boxes.all(box => holds(frame, box)) and not tab.overflows_horizontally(css("html"))
+  expect_apart(boxes + tab.bounding_boxes(css(".current > *")))
+  expect is_inside(tab, css(".moves, .par"), css(".intro"))
+  expect is_inside(tab, css("svg.play, .foothold, .lane-end, .climber, .pot"), css(".picture"))
+
+  // A line of 12 px text is 14 px high.
+  if not picked(tab).is_empty() {
+    expect tab.bounding_box(css(".picked strong")).height >= 14.0
+  }
+}
+
+// Upright, the first screen just fills the window, and has the page's name and top buttons too.
+fn expect_play_in_view_upright(tab: BrowserTab) {
+  screen = tab.bounding_box(css(".first-screen"))
+  expect holds(phone, screen) and (screen.x, screen.height) == (0.0, phone.height)
+  expect is_inside(tab, css("h1, header button"), css(".first-screen"))
+  expect_play_in_view(tab, screen)
+}
+
+// These widths go past 900, where a taller window would be laid out for a desk.
+fn expect_play_in_view_sideways(tab: BrowserTab) {
+  for width in [667, 760, 899, 900, 932] {
+    tab.resize(width, 340)
+    expect_play_in_view(tab, window_of(width, 340))
   }
 }
 
@@ -51,7 +79,7 @@ test "on a phone, every pot is played on one screen" {
   for level in levels.all {
     choose_level(tab, level.title)
     pick(tab, level.route[0].person.title)
-    expect_all_on_one_phone_screen(tab)
+    expect_play_in_view_upright(tab)
   }
 }
 
@@ -61,7 +89,7 @@ test "on a phone, the picked climber's figures are spelled out" {
   choose_level(tab, "Four Tiers")
   play(tab, "farah ↖")
   pick(tab, "Arjun")
-  expect_all_on_one_phone_screen(tab)
+  expect_play_in_view_upright(tab)
   expect tab.count(css(".climber")) == 10 and moves(tab) == "1" and tab.texts(css(".par")) == ["46"]
   expect tab.texts(css(".picked")) == ["Arjun carries 56 of 68 kg. Stamina: 3 of 4."]
 
@@ -76,11 +104,11 @@ test "on a phone, there's room for the news of a lost save and for a long refusa
   tab.reload()
   play(tab, "ganpat ↖")
   expect is_inside(tab, role(:alert), css(".first-screen"))
-  expect_all_on_one_phone_screen(tab)
+  expect_play_in_view_upright(tab)
   choose_level(tab, "Uncle Omkar")
   play(tab, "chotu ↗→→, omkar ↗, lata ←, omkar ↘, sachin ↖←, dev ↗, chotu ↗, lata ↖")
   expect highlighted(tab) == ["Meera", "Omkar", "Lata", "Sachin"]
-  expect_all_on_one_phone_screen(tab)
+  expect_play_in_view_upright(tab)
 }
 
 fn overlaps(tab: BrowserTab, one: Str, others: Str) -> Bool {
@@ -99,7 +127,7 @@ test "the result covers neither the broken pot nor the team" {
   expect not overlaps(tab, ".victory", ".pot, .climber, .picture")
   card = tab.bounding_box(css(".victory"))
   expect card.y >= 0.0 and card.y + card.height <= F64(height)
-  if width == 390 { expect_all_on_one_phone_screen(tab) }
+  if width == 390 { expect_play_in_view_upright(tab) }
 }
 
 test "on a phone, no cheer covers the pot or the team" {
@@ -138,14 +166,14 @@ test "on a phone, a pot with the widest title is made and played by touch, on on
   tab.tap("Hang it")
   play_by_touch(tab, "omkar ↖")
   expect highlighted(tab) == ["Farah"] and moves(tab) == "0"
-  expect_all_on_one_phone_screen(tab)
+  expect_play_in_view_upright(tab)
   play_by_touch(tab, "dev ↖←←←")
   expect tab.is_visible(role(:img, "The pot, broken"))
   expect tab.texts(css(".ground-load")) == ["78 kg", "110 kg", "64 kg"]
   expect tab.is_visible("On the ground: 252 kg. The team weighs 252 kg.")
   play_by_touch(tab, "farah ←, dev ↙")
   expect par(tab) == "6" and not tab.overflows_horizontally(css("html"))
-  expect_all_on_one_phone_screen(tab)
+  expect_play_in_view_upright(tab)
 }
 
 test "on a phone, the shortest and the tallest lanes fit, under a long title and a refused link" {
@@ -155,13 +183,8 @@ test "on a phone, the shortest and the tallest lanes fit, under a long title and
     hang(tab, Design { ..made, title: widest_title })
     tab.visit("/#pot=")
     expect is_inside(tab, role(:alert), css(".first-screen"))
-    expect_all_on_one_phone_screen(tab)
+    expect_play_in_view_upright(tab)
   }
-}
-
-fn is_in_window(tab: BrowserTab, target: Str) -> Bool {
-  box = tab.bounding_box(target)
-  0.0 <= box.x and box.x + box.width <= 390.0 and 0.0 <= box.y and box.y + box.height <= 660.0
 }
 
 test "on a phone, the maker's lane, refusal and buttons stay in view, and no dialog is too wide" {
@@ -172,16 +195,21 @@ test "on a phone, the maker's lane, refusal and buttons stay in view, and no dia
   open_maker(tab)
   fill_in(tab, design("raju yusuf meera empty empty empty empty empty empty cow", 4, 1))
   tab.click("Hang it")
-  for part in [css(".sketch"), role(:alert), "Cancel", "Hang it"] { expect is_in_window(tab, part) }
+  for part in [css(".sketch"), role(:alert), "Cancel", "Hang it"] {
+    expect holds(phone, tab.bounding_box(part))
+  }
+
   expect not tab.overflows_horizontally(css(".fields"))
   tab.click("Cancel")
   open_list(tab)
   expect not tab.overflows_horizontally(role(:dialog))
   tab.click("Share {widest_title}")
-  expect is_in_window(tab, css(".share")) and not tab.overflows_horizontally(css(".share"))
+  expect holds(phone, tab.bounding_box(css(".share")))
+    and not tab.overflows_horizontally(css(".share"))
   tab.click("Done")
   tab.click("Delete {widest_title}")
-  expect is_in_window(tab, css(".confirm")) and not tab.overflows_horizontally(css(".confirm"))
+  expect holds(phone, tab.bounding_box(css(".confirm")))
+    and not tab.overflows_horizontally(css(".confirm"))
 }
 
 fn open_phone_in_pounds() -> BrowserTab {
@@ -205,10 +233,6 @@ fn expect_room_around(tab: BrowserTab, texts: Str, frames: Str) {
   }
 }
 
-fn expect_apart(boxes: [BoundingBox]) {
-  for i, box in boxes { expect not boxes[..i].any(other => box.overlaps(other)) }
-}
-
 fn expect_figures_to_fit(tab: BrowserTab) {
   expect_room_around(tab, ".climber .weight", ".climber .body > rect")
   expect_room_around(tab, ".gauge .load", ".gauge .track")
@@ -228,7 +252,7 @@ test "on a phone, pounds are chosen by touch, and a full belt fits" {
   expect tab.texts(css("[aria-label=Lata] .load")) == ["220/220"]
   expect tab.texts(css(".picked")) == ["Lata carries 220 of 220 lb. Stamina: 6 of 8."]
   expect_figures_to_fit(tab)
-  expect_all_on_one_phone_screen(tab)
+  expect_play_in_view_upright(tab)
   expect not tab.overflows_horizontally(css("html"))
     and not tab.overflows_horizontally(css(".roster"))
 
@@ -279,7 +303,7 @@ test "on a phone, pounds leave as much room for the lane as kilograms do" {
   play(tab, route)
   tab.visit("/#pot=")
   expect not highlighted(tab).is_empty() and is_inside(tab, role(:alert), css(".first-screen"))
-  expect_all_on_one_phone_screen(tab)
+  expect_play_in_view_upright(tab)
   room = tab.bounding_box(css(".picture"))
   tab.tap(to_kilograms)
   expect tab.bounding_box(css(".picture")) == room
@@ -289,40 +313,24 @@ test "on a phone, a refusal that names five fits in pounds, under the news of a 
   set_time_limit(240s)
   tab = open_phone_in_pounds()
   choose_level(tab, "The Grand Handi")
-  for step in levels.all[9].route[..25] { play(tab, "{step.person.name} {step.direction.arrow}") }
+  play_steps(tab, levels.all[9].route[..25])
   play(tab, "raju ←→←↙, nisha ←, chotu ←, meera →, kavya ↖")
   tab.visit("/#pot=")
   expect highlighted(tab).size == 5 and is_inside(tab, role(:alert), css(".first-screen"))
-  expect_all_on_one_phone_screen(tab)
+  expect_play_in_view_upright(tab)
 }
 
 test "on a phone, all of the rules and their button show without scrolling" {
   set_time_limit(120s)
   tab = open_phone_in_pounds()
   tab.tap("How to play")
-  expect is_in_window(tab, css(".help"))
+  expect holds(phone, tab.bounding_box(css(".help")))
     and is_inside(tab, css(".help h2, .help button"), css(".help"))
-}
-
-// All that's needed for play is in the window, and neither scrolled out of its panel nor covered.
-fn expect_play_in_view(tab: BrowserTab, width: Int, height: Int) {
-  window = BoundingBox { x: 0.0, y: 0.0, width: F64(width), height: F64(height) }
-  parts = [".picture", ".moves", ".par", ".controls [role=status]", ".controls button", ".picked"]
-  boxes = parts.flat_map(part => tab.bounding_boxes(css(part)))
-  expect boxes.all(box => holds(window, box)) and not tab.overflows_horizontally(css("html"))
-  expect_apart(boxes + tab.bounding_boxes(css(".current > *")))
-  expect is_inside(tab, css(".moves, .par"), css(".intro"))
-  expect is_inside(tab, css("svg.play, .foothold, .lane-end, .climber, .pot"), css(".picture"))
-
-  // A line of 12 px text is 14 px high.
-  if not picked(tab).is_empty() {
-    expect tab.bounding_box(css(".picked strong")).height >= 14.0
-  }
 }
 
 // Scrolls down to the end, and expects to see each row of the team's table among five or more.
 fn expect_five_rows_at_a_time(tab: BrowserTab, width: Int, height: Int) {
-  window = BoundingBox { x: 0.0, y: 0.0, width: F64(width), height: F64(height) }
+  window = window_of(width, height)
   var seen = Set<Int>()
   for _ in 0..4 {
     (panel, rows) = (tab.bounding_box(css("aside")), tab.bounding_boxes(css("tbody tr")))
@@ -349,16 +357,8 @@ test "on a phone held sideways, Four Tiers shows with the picked climber's line"
   pick(tab, "Yusuf")
   expect tab.texts(css(".picked")) == ["Yusuf carries 62 of 194 lb. Stamina: 5 of 5."]
   expect tab.count(css(".climber")) == 10 and moves(tab) == "2" and par(tab) == "46"
-  expect_play_in_view(tab, width, 340)
+  expect_play_in_view(tab, window_of(width, 340))
   expect_five_rows_at_a_time(tab, width, 340)
-}
-
-// The layouts for a phone and for a desk meet at a width of 900.
-fn expect_play_in_view_sideways(tab: BrowserTab) {
-  for width in [667, 760, 899, 900, 932] {
-    tab.resize(width, 340)
-    expect_play_in_view(tab, width, 340)
-  }
 }
 
 test "sideways, every pot is played on one screen, in either unit" {
@@ -377,7 +377,7 @@ test "sideways, the longest refusal fits, under the news of a refused link" {
   tab = open_phone_in_pounds()
   tab.resize(667, 340)
   choose_level(tab, "The Grand Handi")
-  for step in levels.all[9].route[..25] { play(tab, "{step.person.name} {step.direction.arrow}") }
+  play_steps(tab, levels.all[9].route[..25])
   play(tab, "raju ←→←↙, nisha ←, chotu ←, meera →, kavya ↖")
   tab.visit("/#pot=")
   expect highlighted(tab).size == 5
@@ -410,7 +410,7 @@ test "on a phone held either way, there's room for the news of a late save and t
   wait(1s)
   expect news(tab).starts_with("The coach found no way")
   expect tab.texts(role(:alert))[0].starts_with("Still looking")
-  expect_all_on_one_phone_screen(tab)
+  expect_play_in_view_upright(tab)
   tab.resize(667, 340)
   expect is_inside(tab, css(".notice"), css(".intro"))
   expect_play_in_view_sideways(tab)
