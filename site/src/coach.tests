@@ -10,6 +10,13 @@ fn after(take game: Game, route: [Step]) -> Game {
   game
 }
 
+// These two lend the coach's steps and its estimate to a search in pars.tests.
+pub fn next_games(game: Game) -> List<Game> {
+  continuations(Line { game, route: [], cost: 0 }).map(line => line.game)
+}
+
+pub fn estimate(game: Game) -> Int { moves_left(game) }
+
 test "the coach finishes each level from the start, in few enough moves for two stars" {
   set_time_limit(120s)
   level = levels.all[each(0..levels.all.size)]
@@ -28,22 +35,6 @@ test "the estimate never exceeds the moves that are left on a level's route" {
 test "the coach recovers from a step the wrong way" {
   game = after(levels.all[0].start(), read_route("chotu ←"))
   expect find_route(game)?.size == 5
-}
-
-test "par can't be beaten on the levels with three tiers" {
-  set_time_limit(120s)
-  level = levels.all[each(3, 4, 5, 6, 8)]
-  var games: List<Game> = [level.start()], seen = Set<Game>()
-  for moves in 1..level.par() {
-    lines = games.flat_map(game => continuations(Line { game, route: [], cost: 0 }))
-    games.clear()
-    for line in lines {
-      expect not line.game.is_finished()
-      if moves + moves_left(line.game) < level.par() and seen.add(line.game) {
-        games.push(line.game)
-      }
-    }
-  }
 }
 
 test "on pots that are made at random, the coach has no route or one that finishes it" {

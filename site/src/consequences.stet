@@ -58,7 +58,7 @@ proof fn holds_up_pot(game: Game, spot: Spot) {
   bearers_stand_firm(game, upper, lower)
 }
 
-// The search in pars.tests relies on this.
+// The search by shapes in pars.tests relies on this.
 pub proof fn stamina_never_hurts(tired: Climber, fresh: Climber, load: Int) {
   require fresh.person == tired.person and fresh.stamina >= tired.stamina
   claim if can_bear(tired, load) { can_bear(fresh, load) }

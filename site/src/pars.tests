@@ -1,12 +1,61 @@
-// Checks that no par can be beaten, by a search that leaves out only what can't help.
+// Checks that no par can be beaten. A search that leaves out too much would pass all the same, so
+// there are three, which share only the rules, and leave out different things.
 //
-// Four tiers have far too many positions to try. But they have few shapes, where a shape says which
-// footholds are taken, and not by whom. So the search first counts the moves that each shape needs
-// if nobody weighs anything, and drops a position as soon as those are more than it has left.
+// - The plain search leaves out nothing, but is only quick enough for two tiers.
+// - The second goes by the coach's estimate of the moves that are left, and manages three tiers.
+// - The search by shapes manages every level, but is the hardest to trust by itself.
+import ./coach
 import ./game { Game, Step }
 import ./lane { Direction, Lane, Spot }
-import ./levels
+import ./levels { Level }
 
+// Tries every sequence of steps, shortest first.
+fn fewest_moves(level: Level) -> Int {
+  var games: List<Game> = [level.start()], seen = Set<Game>()
+  for moves in 0..=level.par() {
+    if games.any(game => game.is_finished()) { return moves }
+    var next_games = List<Game>()
+    for game in games {
+      for climber in game.team {
+        for direction in Direction.all {
+          var next = copy game
+          if next.step(Step { person: climber.person, direction }) is none and seen.add(next) {
+            next_games.push(next)
+          }
+        }
+      }
+    }
+
+    games = next_games
+  }
+
+  panic("the level can't be finished in par")
+}
+
+test "par can't be beaten on the levels with two tiers" {
+  level = levels.all[each(0..3)]
+  expect fewest_moves(level) == level.par()
+}
+
+// This drops a position if even people who could walk on air wouldn't beat par from it.
+test "par can't be beaten on the levels with three tiers" {
+  set_time_limit(120s)
+  level = levels.all[each(3, 4, 5, 6, 8)]
+  var games: List<Game> = [level.start()], seen = Set<Game>()
+  for moves in 1..level.par() {
+    next_games = games.flat_map(coach.next_games)
+    games.clear()
+    for game in next_games {
+      expect not game.is_finished()
+      if moves + coach.estimate(game) < level.par() and seen.add(game) { games.push(game) }
+    }
+  }
+}
+
+// Four tiers have far too many positions to try. But they have few shapes, where a shape says which
+// footholds are taken, and not by whom. So the last search first counts the moves that each shape
+// needs if nobody weighs anything, and drops a position as soon as those are more than it has left.
+//
 // `taken` has a bit for each foothold, with room to spare at the end of each tier.
 data Shape { taken: u64, is_pot_broken: Bool }
 
