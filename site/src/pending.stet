@@ -1,6 +1,6 @@
-// Changes that the saves have yet to take in. A browser has no lock on its storage, so of two tabs
-// that rewrite a save at once, one would undo the other's work. Each change here has a key of its
-// own, as in "pending/STAMP/RANDOM", so nothing can be written over it, or it over anything.
+// Changes that have yet to be folded into the saves. A browser has no lock on its storage, so of
+// two tabs that rewrite a save at once, one would undo the other's work. Each change here has a key
+// of its own, as in "pending/STAMP/RANDOM", so nothing can be written over it, or it over anything.
 import json
 import page
 import ./changes { Change }
@@ -16,7 +16,7 @@ pub live all = @entries.filter_map(entry => entry.change)
 pub live last_stamp = @entries.last()?.stamp else 0
 
 // The keys of those that are in this tab's shelf, and are still stored.
-var taken_in: List<Text> = []
+var folded_in: List<Text> = []
 
 fn stored_entries() -> List<Entry> {
   Storage.keys(:unsent).filter_map(key => read_entry(key)).sorted_by(entry => entry.stamp)
@@ -28,7 +28,7 @@ fn read_entry(key: Str) -> Entry? {
 }
 
 pub fn read_again() {
-  @entries = stored_entries().filter(entry => not @taken_in.has(entry.key))
+  @entries = stored_entries().filter(entry => not @folded_in.has(entry.key))
 }
 
 // Stamps it with the time, unless the clock is behind `after` or an earlier change. Returns false
@@ -42,19 +42,19 @@ pub fn add(change: Change, after: Int) -> Bool {
 }
 
 // This tab then leaves them out, but a reload still needs them until the shelf has been saved.
-pub fn mark_taken_in() {
+pub fn mark_folded_in() {
   for entry in @entries {
     if entry.change is none {
       _ = Storage.set(:unsent, "unread.{entry.key}", Storage.get(:unsent, entry.key))
     }
 
-    @taken_in.push(entry.key)
+    @folded_in.push(entry.key)
   }
 
   @entries = []
 }
 
-pub fn remove_taken_in() {
-  for key in @taken_in { _ = Storage.set(:unsent, key, none) }
-  @taken_in = []
+pub fn remove_folded_in() {
+  for key in @folded_in { _ = Storage.set(:unsent, key, none) }
+  @folded_in = []
 }

@@ -13,7 +13,7 @@ fn receive_at(tab: BrowserTab, stamp: Int, number: Int) {
   tab.store(:unsent, "{prefix}{stamp}/other", json.encode(sent))
 }
 
-test "a move takes the pending changes into the saves, and leaves none behind" {
+test "a move folds the pending changes into the saves, and leaves none behind" {
   set_time_limit(120s)
   tab = open_quiet_tab()
   hang(tab, numbered(0))

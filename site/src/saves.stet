@@ -4,12 +4,24 @@ import ./levels
 import ./progress { Progress }
 import ./shelf { Shelf }
 
-// `revision` counts the changes that have been saved. `taken_in` is the earlier version's save, as
-// it was when it was last taken in. `has_notice` is true from when a save couldn't be read until
-// the player has dismissed that news or made a move.
+// A save's revision is 0 until it's first stored, and higher each time after that.
+pub trait Revised {
+  current_revision(self) -> Int
+  next_revision(self) -> Self
+}
+
+// `revision` isn't a count, since it jumps past the stamp of each pending change that's folded in,
+// and that's a time. `taken_in` is the earlier version's save, as it was when it was last taken in.
+// `has_notice` is true from when a save couldn't be read until the player has dismissed that news
+// or made a move.
 pub data Save { progress: Progress, revision: Int, taken_in: Progress, has_notice: Bool }
 
 pub Save is Json
+
+pub Save is Revised {
+  fn current_revision(self) -> Int { @revision }
+  fn next_revision(self) -> Save { Save { ..self, revision: @revision + 1 } }
+}
 
 pub const blank = Save {
   progress: Progress {},
@@ -116,6 +128,11 @@ spec fn keeps_bests(now: Progress, then: Progress) -> Bool {
 pub data ShelfSave { shelf: Shelf, revision: Int, has_notice: Bool }
 
 pub ShelfSave is Json
+
+pub ShelfSave is Revised {
+  fn current_revision(self) -> Int { @revision }
+  fn next_revision(self) -> ShelfSave { ShelfSave { ..self, revision: @revision + 1 } }
+}
 
 pub const blank_shelf = ShelfSave { shelf: shelf.empty, revision: 0, has_notice: false }
 

@@ -1,20 +1,20 @@
 // Keeping the player's progress in the browser, so that it outlasts even a crash. Only play
-// rewrites the saves. Any other change is left pending, and shows on top of them until play takes
+// rewrites the saves. Any other change is left pending, and shows on top of them until play folds
 // it in.
 import browser
-import json
+import json { Json }
 import storage
 import ./changes { Change }
 import ./pending
 import ./progress { Progress }
-import ./saves { Save, ShelfSave }
+import ./saves { Revised, Save, ShelfSave }
 import ./session
 import ./shelf { Shelf }
 
 const shelf_key = "shelf"
 
 // These files hold the saves' revisions. Unlike the saves, they're read straight from the disk. The
-// first may hold a pending change's stamp instead, so a save that takes it in gets a higher
+// first may hold a pending change's stamp instead, so a save that folds it in gets a higher
 // revision.
 const revision_file = "revision"
 const shelf_revision_file = "shelf-revision"
@@ -150,79 +150,78 @@ pub fn request(wanted: Change) -> Bool {
     if @wait == :over { write_revision(revision_file, pending.last_stamp) }
   } else {
     // A save may still fit, as after a deletion. If not, its slot keeps it for now, and says so.
-    take_in(unstored: [wanted])
+    fold_in(unstored: [wanted])
   }
 
   true
 }
 
 // Moves the pending changes into the saves, and then any that couldn't be stored by themselves.
-fn take_in(take unstored: List<Change> = []) {
+fn fold_in(take unstored: List<Change> = []) {
   read_again()
   if pending.entries.is_empty() and unstored.is_empty() { return }
   (after, stamp) =
     (changes.apply_all(@shelf_save.shelf, pending.all + unstored), pending.last_stamp)
-  if after.own != @shelf_save.shelf { change_shelf_save(it => it.shelf = after.own) }
-  change_save(it => {
+  if after.own != @shelf_save.shelf { rewrite_shelf(it => it.shelf = after.own) }
+  rewrite_save(it => {
     if after.opened is some(id) { it.progress.level_id = id }
     it.revision = max(it.revision, stamp)
   })
 
-  pending.mark_taken_in()
-  if not @shelf_slot.has_failed { pending.remove_taken_in() }
+  pending.mark_folded_in()
+  if not @shelf_slot.has_failed { pending.remove_folded_in() }
 }
 
 // These two are for play. They change the newest progress or pots, and save them.
-pub fn change<R: Owned>(make_change: pure fn(edit Progress) -> R) -> R {
-  take_in()
-  change_save(it => make_change(edit it.progress))
+pub fn play_ten<R: Owned>(update: pure fn(edit Progress) -> R) -> R {
+  fold_in()
+  rewrite_save(it => update(edit it.progress))
 }
 
-pub fn change_shelf<R: Owned>(make_change: pure fn(edit Shelf) -> R) -> R {
-  take_in()
-  change_shelf_save(it => make_change(edit it.shelf))
+pub fn play_own<R: Owned>(update: pure fn(edit Shelf) -> R) -> R {
+  fold_in()
+  rewrite_shelf(it => update(edit it.shelf))
 }
 
 pub fn dismiss_notice() {
-  if @has_notice { change_save(it => it.has_notice = false) }
-  if @has_shelf_notice { change_shelf_save(it => it.has_notice = false) }
-  if @has_unread_change { take_in() }
+  if @has_notice { rewrite_save(it => it.has_notice = false) }
+  if @has_shelf_notice { rewrite_shelf(it => it.has_notice = false) }
+  if @has_unread_change { fold_in() }
 }
 
-fn change_save<R: Owned>(make_change: pure fn(edit Save) -> R) -> R {
-  @slot.read_again()
-  (is_unreadable, found) = (@slot.is_unreadable, @earlier)
-  answer = @slot.change(stored => {
-    before = saves.open(readable(stored, saves.blank, is_unreadable), found)
-    var after = copy before
-    answer = make_change(edit after)
-    if after != before { stored = Save { ..after, revision: after.revision + 1 } }
-    answer
-  })
+fn rewrite_save<R: Owned>(update: pure fn(edit Save) -> R) -> R {
+  found = @earlier
+  rewrite(@slot, saves.blank, revision_file, stored => saves.open(stored, found), update)
+}
 
-  if not @slot.has_failed { write_revision(revision_file, @slot.value.revision) }
+fn rewrite_shelf<R: Owned>(update: pure fn(edit ShelfSave) -> R) -> R {
+  answer = rewrite(@shelf_slot, saves.blank_shelf, shelf_revision_file, saves.open_shelf, update)
+
+  // Changes that were folded in while the storage was full have now been saved too.
+  if not @shelf_slot.has_failed { pending.remove_folded_in() }
   answer
 }
 
-fn change_shelf_save<R: Owned>(make_change: pure fn(edit ShelfSave) -> R) -> R {
-  @shelf_slot.read_again()
-  is_unreadable = @shelf_slot.is_unreadable
-  answer = @shelf_slot.change(stored => {
-    before = saves.open_shelf(readable(stored, saves.blank_shelf, is_unreadable))
+// Opens the newest save in the slot and updates it. If that makes a difference, it's stored as the
+// next revision. The file then names the revision, for the page to wait for after a crash.
+fn rewrite<T: Revised + Json + Equal + Copy + Owned, R: Owned>(
+  slot: storage.slot<T>,
+  blank: T,
+  file: Str,
+  open: pure fn(T?) -> T,
+  update: pure fn(edit T) -> R,
+) -> R {
+  slot.read_again()
+  is_unreadable = slot.is_unreadable
+  answer = slot.change(stored => {
+    before = open(readable(stored, blank, is_unreadable))
     var after = copy before
-    answer = make_change(edit after)
-    if after != before {
-      stored = ShelfSave { ..after, revision: before.revision + 1 }
-    }
-
+    answer = update(edit after)
+    if after != before { stored = after.next_revision() }
     answer
   })
 
-  if not @shelf_slot.has_failed {
-    write_revision(shelf_revision_file, @shelf_slot.value.revision)
-    pending.remove_taken_in()
-  }
-
+  if not slot.has_failed { write_revision(file, slot.value.current_revision()) }
   answer
 }
 

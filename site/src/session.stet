@@ -76,9 +76,9 @@ pub fn move(direction: Direction) {
   saving.dismiss_still_looking()
   receiving.dismiss_refusal()
   if current.is_own {
-    saving.change_shelf(it => it.add_step(Design.of(current).setup, step))
+    saving.play_own(it => it.add_step(Design.of(current).setup, step))
   } else {
-    saving.change(it => it.add_step(current, step))
+    saving.play_ten(it => it.add_step(current, step))
   }
 
   react_to_step(before)
@@ -134,9 +134,9 @@ pub action start_over() {
 fn rewind(which: Level, seen: [Step], moves_kept: Size) -> Bool {
   settle()
   if which.is_own {
-    saving.change_shelf(it => it.rewind(Design.of(which).setup, seen, moves_kept))
+    saving.play_own(it => it.rewind(Design.of(which).setup, seen, moves_kept))
   } else {
-    saving.change(it => it.rewind(which, seen, moves_kept))
+    saving.play_ten(it => it.rewind(which, seen, moves_kept))
   }
 }
 

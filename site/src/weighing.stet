@@ -11,7 +11,7 @@ pub live unit = @slot.value
 
 pub fn switch_unit() {
   // Every change to a game, a par, a best or a star goes through one of these.
-  claim saving.change never called and saving.change_shelf never called
+  claim saving.play_ten never called and saving.play_own never called
   claim saving.request never called
 
   // Nor does it drop the pick or a refusal.
