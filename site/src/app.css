@@ -20,21 +20,6 @@ main { display: grid; grid-template: minmax(min(55vw, 88svh), 1fr) auto / minmax
 .picture :global(.stage) { position: absolute; inset: 0 }
 aside { display: flex; flex-direction: column; gap: 0.75rem; padding: 0.75rem 1rem }
 
-.notices { grid-area: notice }
-
-.notice {
-  display: flex;
-  align-items: center;
-  gap: 0.5rem;
-  margin-bottom: 0.5rem;
-  padding: 0.3rem 0.5rem 0.3rem 0.75rem;
-  border: 1px solid var(--marigold);
-  border-radius: var(--radius);
-  background: #57401f;
-}
-
-.notice p { flex: 1; margin: 0 }
-
 /* On a phone the pot is near the top of the picture, so this goes over the front row. */
 .cheer {
   position: absolute;
@@ -83,8 +68,8 @@ aside { display: flex; flex-direction: column; gap: 0.75rem; padding: 0.75rem 1r
     overflow: clip;
   }
 
-  .notices, .intro :global(:is(.brief, .victory, ol)) { overflow-y: auto }
-  .notice { margin-bottom: 0.25rem; font-size: 0.8125rem; line-height: 1.3 }
+  .intro :global(:is(.notices, .brief, .victory, ol)) { overflow-y: auto }
+  .intro :global(.notice) { margin-bottom: 0.25rem; font-size: 0.8125rem; line-height: 1.3 }
 }
 
 @media (width >= 900px) and (height >= 500px) {

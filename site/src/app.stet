@@ -7,9 +7,9 @@ import ./drums
 import ./help { HelpButton, Legend }
 import ./keys
 import ./level_picker { LevelPicker }
-import ./receiving
+import ./notices { Notices }
+import ./recovery
 import ./roster { Roster }
-import ./saving
 import ./scoreboard { Brief, Scoreboard }
 import ./session
 import ./stage { Stage }
@@ -17,7 +17,7 @@ import ./victory { Victory }
 import ./weighing
 
 view Page() {
-  if saving.is_loading { return }
+  if recovery.is_loading { return }
 
   <div class="page dark" on.keydown={keys.press(event)}>
     <div class="first-screen">
@@ -50,40 +50,6 @@ view Page() {
     </aside>
     <dialog.ConfirmDialog/>
     <tooltips.Tooltips/>
-  </div>
-}
-
-view Notices() {
-  <div class="notices">
-    if saving.is_still_looking {
-      <Notice on.dismiss={saving.dismiss_still_looking()}>
-        "Still looking for your newest save. A move now may replace it."
-      </Notice>
-    }
-    if saving.has_notice or saving.has_shelf_notice {
-      <Notice on.dismiss={saving.dismiss_notice()}>
-        match (saving.has_notice, saving.has_shelf_notice) {
-          (true, false) => "Your saved progress couldn't be read, so you're starting afresh."
-          (false, _) => "Your own pots couldn't be read, so that list is starting afresh."
-          else => "Your saved progress and your own pots couldn't be read, so you're starting afresh."
-        }
-      </Notice>
-    }
-    if saving.has_unread_change {
-      <Notice on.dismiss={saving.dismiss_notice()}>
-        "A change to your pots couldn't be read, so it's left out."
-      </Notice>
-    }
-    if receiving.refusal is some(reason) {
-      <Notice on.dismiss={receiving.dismiss_refusal()}>{reason}</Notice>
-    }
-  </div>
-}
-
-view Notice(children: view(), on.dismiss) {
-  <div class="notice">
-    <p role="alert">children()</p>
-    <button class="small" on.click={on.dismiss()}>"Dismiss"</button>
   </div>
 }
 

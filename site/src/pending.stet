@@ -13,6 +13,7 @@ pub data Entry { key: Text, stamp: Int, change: Change? }
 // Every tab has them in the same order, with the oldest first.
 pub var entries = stored_entries()
 pub live all = @entries.filter_map(entry => entry.change)
+pub live has_unreadable = @entries.any(entry => entry.change is none)
 pub live last_stamp = @entries.last()?.stamp else 0
 
 // The keys of those that are in this tab's shelf, and are still stored.

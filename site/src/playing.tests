@@ -58,6 +58,14 @@ pub fn your_pots(tab: BrowserTab) -> List<Text> {
   rows
 }
 
+// The stars of the first two pots.
+pub fn first_stars(tab: BrowserTab) -> List<Int> {
+  open_list(tab)
+  earned = [1, 2].map(number => tab.count(css(".choice:nth-child({number}) .earned")))
+  tab.click("Close")
+  earned
+}
+
 pub fn open_maker(tab: BrowserTab) {
   open_list(tab)
   tab.click("Make a pot")

@@ -2,6 +2,7 @@
 import router
 import ./links
 import ./pots { Pot }
+import ./recovery
 import ./saving
 import ./session
 import ./shelf { most_pots }
@@ -11,7 +12,7 @@ import ./words
 pub var refusal: Text? = none
 
 task open_link {
-  run while not saving.is_loading
+  run while not recovery.is_loading
   restart on router.fragment()
 
   if not links.is_link(router.fragment()) { return }

@@ -1,5 +1,5 @@
 import test_tabs { BrowserTab, TabStorageArea, css, open_blank_tab, role, wait }
-import ./playing { choose_level, moves, open_list, open_quiet_tab, play }
+import ./playing { choose_level, first_stars, moves, open_quiet_tab, play }
 
 with test_tabs
 
@@ -17,24 +17,16 @@ fn open_with_earlier_save(text: Str) -> BrowserTab {
   tab
 }
 
-// The stars of the first two pots.
-fn stars(tab: BrowserTab) -> List<Int> {
-  open_list(tab)
-  earned = [1, 2].map(number => tab.count(css(".choice:nth-child({number}) .earned")))
-  tab.click("Close")
-  earned
-}
-
 test "the earlier version's save opens, and doesn't come back in place of what's played since" {
   tab = open_with_earlier_save(earlier_save)
-  expect tab.is_visible("Pot 2 of 10") and moves(tab) == "1" and stars(tab) == [3, 0]
+  expect tab.is_visible("Pot 2 of 10") and moves(tab) == "1" and first_stars(tab) == [3, 0]
   expect tab.texts(css("[aria-label=Lata] .load")) == ["28/100"] and not tab.is_visible(notice)
   play(tab, "lata →")
   tab.reload()
   expect moves(tab) == "2"
   for _ in 0..2 { tab.click("Undo") }
   tab.reload()
-  expect moves(tab) == "0" and stars(tab) == [3, 0]
+  expect moves(tab) == "0" and first_stars(tab) == [3, 0]
   expect tab.stored(:local, "progress") == earlier_save
 }
 
@@ -46,39 +38,15 @@ test "a tab that still has the earlier version adds its stars, and replaces no g
   choose_level(tab, "First Steps")
   tab.store(:local, "progress", earlier_save)
   if each(false, true) { tab.reload() }
-  expect tab.is_visible("Pot 1 of 10") and stars(tab) == [3, 0]
+  expect tab.is_visible("Pot 1 of 10") and first_stars(tab) == [3, 0]
   choose_level(tab, "Wrong Way Round")
   expect moves(tab) == "2"
-}
-
-test "after a crash, nothing can be played until the newest save is back" {
-  tab = open_quiet_tab()
-  play(tab, "chotu ↗")
-  stale = tab.stored(:unsent, "save")
-  play(tab, "chotu →→↘")
-  newest = tab.stored(:unsent, "save")
-  tab.store(:unsent, "save", each(stale, none))
-  tab.reload()
-  wait(4s)
-  for key in ["left", "d"] { tab.press(key) }
-  expect tab.count(css(".climber")) == 0
-  tab.store(:unsent, "save", newest)
-  expect moves(tab) == "4" and stars(tab) == [3, 0]
-}
-
-test "the page opens in the end, even if the newest save never comes back" {
-  tab = open_quiet_tab()
-  play(tab, "chotu ↗")
-  tab.store(:unsent, "save", none)
-  tab.reload()
-  wait(5s)
-  expect moves(tab) == "0"
 }
 
 test "an unreadable save is announced until a move is made, and its text is kept" {
   damaged = earlier_save.replace("tara", "taraa")
   tab = open_with_earlier_save(damaged)
-  expect tab.is_visible("Pot 1 of 10") and stars(tab) == [0, 0]
+  expect tab.is_visible("Pot 1 of 10") and first_stars(tab) == [0, 0]
   expect tab.is_visible(notice)
   play(tab, "chotu ↗")
   expect not tab.is_visible(notice)
@@ -137,7 +105,7 @@ test "the notice outlasts a refused step, another pot and a reload, until it's d
   tab.click("Dismiss")
   expect not tab.is_visible(notice)
   tab.reload()
-  expect not tab.is_visible(notice) and stars(tab) == [0, 0]
+  expect not tab.is_visible(notice) and first_stars(tab) == [0, 0]
 }
 
 test "if both saves are unreadable, there's one message, and both texts are kept" {
@@ -165,7 +133,7 @@ test "each unreadable save is announced and kept, and not just the first" {
     play(tab, "tara ↖")
     damaged = damage_save(tab)
     tab.reload()
-    expect tab.is_visible(notice) and tab.is_visible("Pot 1 of 10") and stars(tab) == [0, 0]
+    expect tab.is_visible(notice) and tab.is_visible("Pot 1 of 10") and first_stars(tab) == [0, 0]
     tab.click("Dismiss")
     tab.reload()
     expect not tab.is_visible(notice) and tab.stored(:unsent, key) == damaged
@@ -185,7 +153,7 @@ test "an open tab keeps its progress if the save is damaged under it" {
   damaged = damage_save(tab)
   play(tab, "bhima →")
   tab.reload()
-  expect moves(tab) == "3" and stars(tab) == [3, 0] and not tab.is_visible(notice)
+  expect moves(tab) == "3" and first_stars(tab) == [3, 0] and not tab.is_visible(notice)
   expect tab.stored(:unsent, "save.unread") == damaged
 }
 

@@ -6,10 +6,10 @@ import ./drums
 import ./game { Game, Refusal, Step }
 import ./lane { Direction }
 import ./levels { Level }
+import ./notices
 import ./people { Person }
 import ./pots { Pot }
 import ./progress { Attempt, replay }
-import ./receiving
 import ./safety { Harm }
 import ./saving
 import ./words
@@ -72,9 +72,7 @@ pub fn move(direction: Direction) {
   }
 
   before = @game
-  saving.dismiss_notice()
-  saving.dismiss_still_looking()
-  receiving.dismiss_refusal()
+  notices.dismiss_all()
   if current.is_own {
     saving.play_own(it => it.add_step(Design.of(current).setup, step))
   } else {

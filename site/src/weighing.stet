@@ -2,6 +2,7 @@
 import storage
 import ./saving
 import ./session
+import ./slots
 import ./units { Unit }
 
 // It's kept apart from the saves, which an older tab would find unreadable with a new field in
@@ -13,6 +14,7 @@ pub fn switch_unit() {
   // Every change to a game, a par, a best or a star goes through one of these.
   claim saving.play_ten never called and saving.play_own never called
   claim saving.request never called
+  claim slots.rewrite_save never called and slots.rewrite_shelf never called
 
   // Nor does it drop the pick or a refusal.
   claim session.select never called

@@ -1,11 +1,35 @@
-// After a crash, the newest save can take longer to come back than the page will wait for it.
 import test_tabs { BrowserTab, css, role, wait }
 import ./playing {
-  choose_level, everything_stored, hang, moves, open_list, open_quiet_tab, play, title, your_pots,
+  choose_level, everything_stored, first_stars, hang, moves, open_list, open_quiet_tab, play, title,
+  your_pots,
 }
 import ./samples { link_b, numbered }
 
 with test_tabs
+
+test "after a crash, nothing can be played until the newest save is back" {
+  tab = open_quiet_tab()
+  play(tab, "chotu ↗")
+  stale = tab.stored(:unsent, "save")
+  play(tab, "chotu →→↘")
+  newest = tab.stored(:unsent, "save")
+  tab.store(:unsent, "save", each(stale, none))
+  tab.reload()
+  wait(4s)
+  for key in ["left", "d"] { tab.press(key) }
+  expect tab.count(css(".climber")) == 0
+  tab.store(:unsent, "save", newest)
+  expect moves(tab) == "4" and first_stars(tab) == [3, 0]
+}
+
+test "the page opens in the end, even if the newest save never comes back" {
+  tab = open_quiet_tab()
+  play(tab, "chotu ↗")
+  tab.store(:unsent, "save", none)
+  tab.reload()
+  wait(5s)
+  expect moves(tab) == "0"
+}
 
 const looking = "Still looking for your newest save. A move now may replace it."
 
