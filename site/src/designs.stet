@@ -91,7 +91,7 @@ pub fn Setup.id(self) -> Text {
 // The level that a sound design is played as.
 pub fn Design.level(self, route: [Step]) -> Level {
   spec places = @setup.places
-  claim result.route == route and result.is_own
+  claim result.route == route
   claim result.lineup == places.map(place => place.occupant())
   claim result.lane().tier_count() == @setup.tiers and result.lane().pot.column == @setup.base
   claim if @is_sound() {
@@ -126,7 +126,6 @@ pub fn Design.level(self, route: [Step]) -> Level {
     pot: Spot { tier: @setup.tiers - 1, column: @setup.base },
     cow: @setup.places.find(:cow),
     route,
-    is_own: true,
   }
 }
 

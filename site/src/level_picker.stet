@@ -2,9 +2,9 @@
 import icons { Icon }
 import widgets/dialog
 import ./designs { Design, Setup }
-import ./levels { Level }
+import ./levels
+import ./listings { Listing }
 import ./maker { Maker }
-import ./pots { Pot }
 import ./saving
 import ./session
 import ./sharing { ShareButton }
@@ -14,44 +14,44 @@ pub view LevelPicker() {
   var is_open = false
   var making: Design? = none
   var edited: Setup? = none
-  live stars = levels.all.sum(level => session.record.stars(level))
+  live ten = listings.all_ten(saving.record)
+  live own = listings.all_own(saving.own)
+  live stars = @ten.sum(listing => listing.stars)
 
-  fn open(level: Level) {
+  fn open(listing: Listing) {
     @is_open = false
-    session.open_level(level)
+    session.open_level(listing.level.id)
   }
 
-  fn make(start: Design, draft: Setup? = none) {
+  fn make(start: Design, is_edit: Bool = false) {
     @is_open = false
     @making = start
-    @edited = draft
+    @edited = if is_edit { start.setup } else { none }
   }
 
   <div class="current">
     <button class="small" aria-haspopup="dialog" on.click={@is_open = true}>
-      match session.own_index {
-        some(index) => "Your pot {index + 1}"
-        none => "Pot {session.level_index + 1} of {levels.all.size}"
+      match session.current.own {
+        some(_) => "Your pot {session.current.index + 1}"
+        none => "Pot {session.current.index + 1} of {levels.all.size}"
       }
       <Icon name={icons.chevron_down}/>
     </button>
     if session.level.is_draft() {
       <span class="badge">"Draft"</span>
     } else {
-      <Stars count={session.stars}/>
+      <Stars count={session.current.stars}/>
     }
   </div>
   if @is_open {
     <dialog.Dialog aria-label="Choose a pot" on.close={@is_open = false}>
       <h2>"Choose a pot"</h2>
       <div class="choices">
-        for index, level in levels.all {
+        for listing in @ten key listing.level.id {
           <Choice
-            label="{index + 1}. {level.title}"
-            level={level}
-            best={session.record.fewest_moves.get(level.id)}
-            stars={session.record.stars(level)}
-            on.pick={open(level)}
+            label="{listing.index + 1}. {listing.level.title}"
+            listing={listing}
+            on.pick={open(listing)}
           />
         }
       </div>
@@ -60,15 +60,11 @@ pub view LevelPicker() {
           <h3>"Your pots"</h3>
           <button class="primary" on.click={make(Design.of(session.level))}>"Make a pot"</button>
         </header>
-        if saving.own.pots.is_empty() {
+        if @own.is_empty() {
           <p class="muted">"Choose a team, show that it can be done, and challenge a friend."</p>
         }
-        for pot in saving.own.pots key pot.design.setup.id() {
-          <OwnPot
-            pot={pot}
-            on.pick={open(pot.level())}
-            on.edit={make(pot.design, draft: pot.design.setup)}
-          />
+        for listing in @own key listing.level.id {
+          <OwnPot listing={listing} on.pick={open(listing)} on.edit={make(value, is_edit: true)}/>
         }
       </section>
       <footer>
@@ -82,36 +78,33 @@ pub view LevelPicker() {
   }
 }
 
-view OwnPot(pot: Pot, on.pick, on.edit) {
-  level = pot.level()
+view OwnPot(listing: Listing, on.pick, on.edit: Design) {
+  pot = listing.own else return
+  title = pot.design.title
 
   <div class="own-pot">
-    <Choice
-      label={level.title}
-      level={level}
-      best={pot.best}
-      stars={pot.stars}
-      on.pick={on.pick()}
-    />
+    <Choice label={title} listing={listing} on.pick={on.pick()}/>
     if pot.is_draft() {
-      <button class="small" aria-label="Edit {level.title}" on.click={on.edit()}>"Edit"</button>
+      <button class="small" aria-label="Edit {title}" on.click={on.edit(pot.design)}>"Edit"</button>
     } else {
-      <ShareButton class="small" aria-label="Share {level.title}" pot={pot}/>
+      <ShareButton class="small" aria-label="Share {title}" pot={pot}/>
     }
-    <button class="small" aria-label="Delete {level.title}" on.click={session.delete(level)}>
+    <button class="small" aria-label="Delete {title}" on.click={session.delete(pot.design)}>
       "Delete"
     </button>
   </div>
 }
 
-view Choice(label: Str, level: Level, best: Int?, stars: Int, on.pick) {
+view Choice(label: Str, listing: Listing, on.pick) {
+  level = listing.level
+
   <button class="plain choice" aria-current={level.id == session.level.id} on.click={on.pick()}>
     <strong class="pot-title">{label}</strong>
     <small class="muted">
       "{level.lane().tier_count()} tiers, "
       if level.is_draft() { "Draft" } else { "par {level.par()}" }
-      if best is some(moves) { ", best {moves}" }
+      if listing.best is some(moves) { ", best {moves}" }
     </small>
-    if not level.is_draft() { <Stars count={stars}/> }
+    if not level.is_draft() { <Stars count={listing.stars}/> }
   </button>
 }

@@ -16,7 +16,6 @@ pub data Level {
   pot: Spot,
   cow: Int? = none,
   route: List<Step>,
-  is_own: Bool = false,
 }
 
 pub fn Level.lane(self) -> Lane { Lane { width: @lineup.size, pot: @pot, cow: @cow } }

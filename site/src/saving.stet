@@ -7,12 +7,13 @@
 // rewrites the save that has its pot, by slots.stet.
 import storage
 import ./changes { Change }
+import ./game { Step }
+import ./listings { Listing }
 import ./pending
 import ./progress { Progress }
 import ./recovery
 import ./saves { ShelfSave }
 import ./session
-import ./shelf { Shelf }
 import ./slots
 
 // The page shows `record` and `own`, which are the saves with the pending changes on top.
@@ -52,14 +53,21 @@ pub fn request(wanted: Change) -> Bool {
   true
 }
 
-pub fn play_ten<R: Owned>(update: pure fn(edit Progress) -> R) -> R {
+pub fn add_step(listing: Listing, step: Step) {
   fold_in()
-  slots.rewrite_save(it => update(edit it.progress))
+  match listing.own {
+    none => slots.rewrite_save(it => it.progress.add_step(listing.level, step))
+    some(pot) => store_shelf(it => it.shelf.add_step(pot.design.setup, step))
+  }
 }
 
-pub fn play_own<R: Owned>(update: pure fn(edit Shelf) -> R) -> R {
+// Returns false if the game is no longer the one that the player has seen.
+pub fn rewind(listing: Listing, seen: [Step], moves_kept: Size) -> Bool {
   fold_in()
-  store_shelf(it => update(edit it.shelf))
+  match listing.own {
+    none => slots.rewrite_save(it => it.progress.rewind(listing.level, seen, moves_kept))
+    some(pot) => store_shelf(it => it.shelf.rewind(pot.design.setup, seen, moves_kept))
+  }
 }
 
 // Ends the news of whatever couldn't be read, in every tab, and sets its text aside.

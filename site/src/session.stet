@@ -5,11 +5,10 @@ import ./designs { Design }
 import ./drums
 import ./game { Game, Refusal, Step }
 import ./lane { Direction }
-import ./levels { Level }
+import ./listings { Listing }
 import ./notices
 import ./people { Person }
-import ./pots { Pot }
-import ./progress { Attempt, replay }
+import ./progress { replay }
 import ./safety { Harm }
 import ./saving
 import ./words
@@ -25,31 +24,15 @@ pub var refusal: Refusal? = none
 // What the crowd is shouting.
 pub var cheer: Text? = none
 
-pub live record = saving.record
-
-// One of the ten shows unless one of the player's own does, and the first if that has been deleted.
-pub live level_index = levels.all.find_where(it => it.id == @record.level_id) else 0
-pub live own_index = saving.own.pots.find_where(it => it.design.setup.id() == @record.level_id)
-pub live own_pot: Pot? = if @own_index is some(i) { saving.own.pots[i] } else { none }
-pub live level = @own_pot?.level() else levels.all[@level_index]
-
-pub live best: Int? = if @own_pot is some(pot) {
-  pot.best
-} else {
-  @record.fewest_moves.get(@level.id)
-}
-
-pub live stars = @own_pot?.stars else @record.stars(@level)
-live attempt = attempt_at(@level)
+pub live current = listings.showing(saving.record, saving.own)
+pub live level = @current.level
+live attempt = @current.attempt()
 pub live game = @attempt.game
 pub live route = @attempt.route
 pub live moves = @route.size
 pub live harms: List<Harm> = if @refusal is some(:unsafe(named)) { named } else { [] }
 
-fn attempt_at(which: Level) -> Attempt {
-  if not which.is_own { return @record.attempt(which) }
-  saving.own.get(Design.of(which).setup)?.attempt() else replay(which, [])
-}
+fn find(id: Str) -> Listing? { listings.find(saving.record, saving.own, id) }
 
 pub fn select(person: Person?) {
   @selected = person
@@ -64,7 +47,7 @@ pub fn settle() {
 
 pub fn move(direction: Direction) {
   person = @selected else return
-  (current, step) = (@level, Step { person, direction })
+  (pot, step) = (@current, Step { person, direction })
   @refusal = @game.refusal_of(step)
   if @refusal is not none {
     drums.stumble()
@@ -73,12 +56,7 @@ pub fn move(direction: Direction) {
 
   before = @game
   notices.dismiss_all()
-  if current.is_own {
-    saving.play_own(it => it.add_step(Design.of(current).setup, step))
-  } else {
-    saving.play_ten(it => it.add_step(current, step))
-  }
-
+  saving.add_step(pot, step)
   react_to_step(before)
 }
 
@@ -109,16 +87,16 @@ action shout(text: Text) {
 
 pub fn undo() {
   last = @route.last() else return
-  if rewind(@level, @route, @moves - 1) { select(last.person) }
+  if rewind(@current, @route, @moves - 1) { select(last.person) }
 }
 
 pub action start_over() {
   skip if running
 
-  // While the question is up, another tab may change the level, or play on in this one.
-  asked_about = @level
+  // While the question is up, another tab may open another pot, play on in this one or delete it.
+  asked_about = @current
   loop {
-    seen = attempt_at(asked_about)
+    seen = find(asked_about.level.id)?.attempt() else replay(asked_about.level, [])
     if seen.route.size > few_moves and not seen.game.is_finished() {
       detail = "Your {seen.route.size} moves will be lost."
       is_sure = await dialog.confirm("Start this pot again?", detail: detail, accept: "Start again")
@@ -129,24 +107,23 @@ pub action start_over() {
   }
 }
 
-fn rewind(which: Level, seen: [Step], moves_kept: Size) -> Bool {
+fn rewind(pot: Listing, seen: [Step], moves_kept: Size) -> Bool {
   settle()
-  if which.is_own {
-    saving.play_own(it => it.rewind(Design.of(which).setup, seen, moves_kept))
-  } else {
-    saving.play_ten(it => it.rewind(which, seen, moves_kept))
-  }
+  saving.rewind(pot, seen, moves_kept)
 }
 
 // A level goes on from where it was left, unless it was finished.
-pub fn open_level(chosen: Level) {
+pub fn open_level(id: Str) {
   settle()
-  left = attempt_at(chosen)
-  if left.game.is_finished() { _ = rewind(chosen, left.route, 0) }
-  _ = saving.request(:show(chosen.id))
+  if find(id) is some(chosen) {
+    left = chosen.attempt()
+    if left.game.is_finished() { _ = rewind(chosen, left.route, 0) }
+  }
+
+  _ = saving.request(:show(id))
 }
 
-pub action delete(doomed: Level) {
+pub action delete(doomed: Design) {
   skip if running
 
   detail = "Its game, best and stars go with it."
@@ -155,6 +132,6 @@ pub action delete(doomed: Level) {
     return
   }
 
-  if doomed.id == @level.id { settle() }
-  _ = saving.request(:delete(Design.of(doomed).setup))
+  if doomed.setup.id() == @level.id { settle() }
+  _ = saving.request(:delete(doomed.setup))
 }

@@ -1,5 +1,6 @@
 // The card that comes up when a level is finished.
 import ./pots
+import ./saving
 import ./session
 import ./sharing { ShareButton }
 
@@ -10,11 +11,11 @@ pub view Stars(count: Int) {
 }
 
 pub view Victory() {
-  live best = session.best else session.moves
+  live best = session.current.best else session.moves
   live deserved = session.level.stars_for(session.moves)
 
   // The best game keeps the stars that it earned, even if the par has fallen since.
-  live stars = if session.moves == @best { session.stars } else { @deserved }
+  live stars = if session.moves == @best { session.current.stars } else { @deserved }
 
   <section class="victory" aria-label="Result">
     if not session.level.is_draft() { <Stars count={@stars}/> }
@@ -31,7 +32,7 @@ pub view Victory() {
     </p>
     <div class="buttons">
       <button on.click={session.start_over()}>"Play again"</button>
-      match session.own_pot {
+      match session.current.own {
         none => <Onward/>
         some(pot) => if not pot.is_draft() { <ShareButton class="primary" autofocus pot={pot}/> }
       }
@@ -40,8 +41,8 @@ pub view Victory() {
 }
 
 view Onward() {
-  if session.record.next_level(session.level_index) is some(next) {
-    <button class="primary" autofocus on.click={session.open_level(next)}>"Next pot"</button>
+  if saving.record.next_level(session.current.index) is some(next) {
+    <button class="primary" autofocus on.click={session.open_level(next.id)}>"Next pot"</button>
   } else {
     <strong>"You've broken every pot!"</strong>
   }

@@ -12,7 +12,7 @@ pub live unit = @slot.value
 
 pub fn switch_unit() {
   // Every change to a game, a par, a best or a star goes through one of these.
-  claim saving.play_ten never called and saving.play_own never called
+  claim saving.add_step never called and saving.rewind never called
   claim saving.request never called
   claim slots.rewrite_save never called and slots.rewrite_shelf never called
 
