@@ -104,17 +104,14 @@ pub fn Pot.add_step(edit self, step: Step) {
   }
 }
 
-// Goes back to the position after the first `moves` steps, as Progress.rewind does.
+// Returns false, and changes nothing, if the game isn't the one that was `seen`.
 pub fn Pot.rewind(edit self, seen: [Step], moves: Size) -> Bool {
   spec made = (old self).attempt().route
   claim result == (made == seen)
   claim @steps == if result { made[..min(moves, made.size)] } else { old @steps }
   claim identical(self, Pot { ..old self, steps: @steps })
 
-  var steps = @attempt().route
-  if steps != seen { return false }
-  steps.truncate(moves)
-  @steps = steps
+  @steps = @attempt().rewound(seen, moves) else return false
   true
 }
 

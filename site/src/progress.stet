@@ -15,6 +15,12 @@ pub Progress is Json
 
 pub data Attempt { game: Game, route: List<Step> }
 
+// The steps that lead back to the position after the first `moves`. `seen` is the game that the
+// player was looking at when they asked, and this is none if another tab has changed it since.
+pub fn Attempt.rewound(self, seen: [Step], moves: Size) -> List<Step>? {
+  if @route == seen { seen[..min(moves, seen.size)] } else { none }
+}
+
 pub fn after_step(game: Game, step: Step) -> Game? {
   var next = copy game
   if next.step(step) is none { next } else { none }
@@ -105,8 +111,7 @@ pub fn Progress.add_step(edit self, level: Level, step: Step) {
   }
 }
 
-// Goes back to the position after the first `moves` steps. `seen` is the game that the player was
-// looking at when they asked, and this returns false if another tab has changed it since.
+// Returns false, and changes nothing, if the game isn't the one that was `seen`.
 pub fn Progress.rewind(edit self, level: Level, seen: [Step], moves: Size) -> Bool {
   spec played = (old self).attempt(level).route
   claim result == (played == seen)
@@ -119,10 +124,8 @@ pub fn Progress.rewind(edit self, level: Level, seen: [Step], moves: Size) -> Bo
   claim every id, route in old @routes { id == level.id or @routes.get(id) == route }
   claim identical(@fewest_moves, old @fewest_moves)
 
-  var route = @attempt(level).route
-  if route != seen { return false }
-  route.truncate(moves)
-  @routes[level.id] = route
+  kept = @attempt(level).rewound(seen, moves) else return false
+  @routes[level.id] = kept
   true
 }
 
