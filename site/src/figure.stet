@@ -40,7 +40,7 @@ fn leg_pose(game: Game, index: Int, side: Side) -> LegPose {
 fn mood_of(game: Game, index: Int, is_harmed: Bool) -> Mood {
   climber = game.team[index]
   if is_harmed { return :alarmed }
-  if game.loads[index] > climber.person.easy_load() { return :straining }
+  if climber.person.is_strained_by(game.loads[index]) { return :straining }
   if game.is_pot_broken { :joyful } else { :calm }
 }
 

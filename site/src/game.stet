@@ -215,7 +215,7 @@ fn tire(team: [Climber], loads: [Int]) -> List<Climber> {
 
   var tired: List<Climber> = team
   for i, load in loads {
-    if load > team[i].person.easy_load() { tired[i].stamina -= 1 }
+    if team[i].person.is_strained_by(load) { tired[i].stamina -= 1 }
   }
 
   tired

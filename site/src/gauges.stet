@@ -12,7 +12,7 @@ pub view Gauge(climber: Climber, load: Int) {
   (person, unit) = (climber.person, weighing.unit)
   left = -@gauge_width / 2
 
-  <g class="gauge" class.straining={load > person.easy_load()}>
+  <g class="gauge" class.straining={person.is_strained_by(load)}>
     <rect class="backing" x={left - 1} y="-1" width={@gauge_width + 2} height="23" rx="5"/>
     <rect class="track" x={left} width={@gauge_width} height="15" rx="4"/>
     <rect class="bar" x={left} width={@gauge_width * load / person.strength} height="15" rx="4"/>

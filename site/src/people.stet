@@ -21,4 +21,7 @@ pub table Person | title: Str | weight: Int | strength: Int | stamina: Int {
 // The most that someone can carry without tiring, which is three quarters of their strength.
 pub fn Person.easy_load(self) -> Int { @strength * 3 / 4 }
 
+pub fn Person.is_strained_by(self, load: Int) -> Bool { load > @easy_load() }
+
 expect Person.lata.easy_load() == 75
+expect Person.lata.is_strained_by(76) and not Person.lata.is_strained_by(75)

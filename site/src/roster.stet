@@ -31,7 +31,7 @@ fn members(game: Game, unit: Unit) -> List<Member> {
       load: unit.figure(game.loads[i]),
       strength: unit.figure(person.strength),
       stamina: game.team[i].stamina,
-      is_straining: game.loads[i] > person.easy_load(),
+      is_straining: person.is_strained_by(game.loads[i]),
     }
   })
 }

@@ -49,7 +49,7 @@ fn trouble_for(team: [Climber], climber: Climber, load: Int) -> Trouble? {
   if under is :thin_air { return :unsupported }
   if under is :one_shoulder(_) and load != 0 { return :unbalanced }
   if load > climber.person.strength { return :overloaded(load) }
-  if load > climber.person.easy_load() and climber.stamina <= 0 { return :exhausted(load) }
+  if climber.person.is_strained_by(load) and climber.stamina <= 0 { return :exhausted(load) }
   none
 }
 

@@ -51,7 +51,7 @@ pub fn advice(game: Game, moves: Int, selected: Person?) -> Text {
   }
 
   for i, climber in game.team {
-    if climber.stamina == 0 and game.loads[i] > climber.person.easy_load() {
+    if climber.stamina == 0 and climber.person.is_strained_by(game.loads[i]) {
       return "{climber.person.title} is out of stamina. Your next move has to lighten that load."
     }
   }
