@@ -7,6 +7,9 @@ import ./lane { Direction, Spot }
 const beam_width = 400
 const most_moves = 120
 
+// What the coach has to say when it's asked.
+pub type Hint = thinking | suggestion(step: Step, moves_left: Int) | no_way | unavailable
+
 // A lower `cost` is more promising.
 data Line { game: Game, route: List<Step>, cost: Int }
 

@@ -9,7 +9,7 @@ import ./words
 
 live news = match (session.refusal, hints.hint) {
   (some(refusal), _) => words.explain(refusal, weighing.unit)
-  (none, some(hint)) => hints.describe(hint, session.moves)
+  (none, some(hint)) => words.describe_hint(hint, session.moves)
   (none, none) => words.advice(session.game, session.moves, session.selected)
 }
 

@@ -1,10 +1,8 @@
 // Asking the coach for the next step.
 import worker
-import ./coach
+import ./coach { Hint }
 import ./game { Step }
 import ./session
-
-pub type Hint = thinking | suggestion(step: Step, moves_left: Int) | no_way | unavailable
 
 // A route from the start of a level.
 data Trail { level_id: Text, route: List<Step> }
@@ -66,15 +64,4 @@ fn suggest_from(trail: Trail) -> Bool {
   // The player may have picked someone while the coach was thinking.
   if session.selected is none { session.select(step.person) }
   true
-}
-
-pub fn describe(given: Hint, moves: Int) -> Text {
-  match given {
-    :thinking => "The coach is thinking…"
-    :no_way if moves == 0 =>
-      "The coach found no way to finish, but there may be one. Try it yourself, or edit the pot."
-    :no_way => "The coach can't see a way to finish from here. Undo a few moves, and ask again."
-    :unavailable => "The coach couldn't be reached. Ask again in a moment."
-    :suggestion(step, moves_left) => "Move {step.person.title} {step.direction.words}. The coach can finish in {moves_left.with_noun("move", "moves")}."
-  }
 }

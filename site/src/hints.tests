@@ -89,7 +89,7 @@ test "whatever the coach says, the player is told to change a pot only if nobody
 ) {
   start = random_design(seed).level([]).start()
   for made in [0, Int(moves_made)] {
-    for said in [describe(given, made), words.advice(start, made, none)] {
+    for said in [words.describe_hint(given, made), words.advice(start, made, none)] {
       expect start.is_stuck() or not said.contains("Change the pot")
     }
   }

@@ -17,12 +17,12 @@ task open_link {
 
   if not links.is_link(router.fragment()) { return }
   sent = links.read(router.fragment()) else {
-    @refusal = "That link can't be used. It may have been cut short or changed."
+    @refusal = words.bad_link
     return
   }
 
   if not saving.request(:receive(sent)) {
-    @refusal = "That link's pot wasn't added. {words.no_room}"
+    @refusal = words.no_room_for_link
     return
   }
 

@@ -1,5 +1,6 @@
-// What the page says about a game.
+// What the page says about a game, a design or a link, and what the coach and the crowd say.
 import ./cheers { Cheer }
+import ./coach { Hint }
 import ./designs { Flaw, Place, Setup }
 import ./game { Game, Refusal }
 import ./people { Person }
@@ -39,14 +40,17 @@ pub fn outcry(harm: Harm) -> Text {
   }
 }
 
-// Only a draft can be at a dead end before its first move, since any other pot has a route.
-const change_the_pot = "Change the pot, with Edit in the list of pots."
-
 // The most useful thing to say about a position.
 pub fn advice(game: Game, moves: Int, selected: Person?) -> Text {
   if game.is_finished() { return "The pot is broken, and everyone is safely down." }
   if game.is_stuck() {
-    way_out = if moves == 0 { change_the_pot } else { "Undo a few moves." }
+    // Only a draft can be at a dead end before its first move, since any other pot has a route.
+    way_out = if moves == 0 {
+      "Change the pot, with Edit in the list of pots."
+    } else {
+      "Undo a few moves."
+    }
+
     return "Nobody can move safely from here. {way_out}"
   }
 
@@ -72,6 +76,17 @@ pub fn advice(game: Game, moves: Int, selected: Person?) -> Text {
   "Pick an arrow to move {person.title}."
 }
 
+pub fn describe_hint(given: Hint, moves: Int) -> Text {
+  match given {
+    :thinking => "The coach is thinking…"
+    :no_way if moves == 0 =>
+      "The coach found no way to finish, but there may be one. Try it yourself, or edit the pot."
+    :no_way => "The coach can't see a way to finish from here. Undo a few moves, and ask again."
+    :unavailable => "The coach couldn't be reached. Ask again in a moment."
+    :suggestion(step, moves_left) => "Move {step.person.title} {step.direction.words}. The coach can finish in {moves_left.with_noun("move", "moves")}."
+  }
+}
+
 // What the crowd shouts. No pyramid has more than three tiers below the one who breaks the pot.
 pub fn chant(cheer: Cheer) -> Text {
   match cheer {
@@ -95,6 +110,8 @@ pub fn explain_flaw(flaw: Flaw, setup: Setup) -> Text {
 }
 
 pub const no_room = "You have {shelf.most_pots} pots, which is the most. Delete one to make room."
+pub const no_room_for_link = "That link's pot wasn't added. {no_room}"
+pub const bad_link = "That link can't be used. It may have been cut short or changed."
 
 pub fn describe_place(place: Place, unit: Unit) -> Text {
   match place {
