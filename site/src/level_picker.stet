@@ -8,7 +8,7 @@ import ./maker { Maker }
 import ./saving
 import ./session
 import ./sharing { ShareButton }
-import ./victory { Stars }
+import ./stars { Stars }
 
 pub view LevelPicker() {
   var is_open = false

@@ -6,7 +6,7 @@ import ./people { Person }
 import ./pots { Pot }
 import ./saving
 import ./session
-import ./stage { Sketch }
+import ./sketch { Sketch }
 import ./weighing
 import ./words
 

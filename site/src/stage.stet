@@ -1,13 +1,12 @@
 // The picture in which the game is played.
 import ./arrows { Arrows, grab }
 import ./crowd { FrontRow }
-import ./designs { Design }
 import ./figure { Figure }
 import ./game { Game }
 import ./gauges { Gauge, GroundLoads }
-import ./lane { Lane, Spot }
-import ./layout { half_column, half_length, hip_y, rope_y, shoulder_height, view_box, x_of, y_of }
-import ./people { Person }
+import ./lane { Spot }
+import ./layout { half_length, hip_y, shoulder_height, view_box, x_of, y_of }
+import ./markings { LaneMarks, PyramidOutline }
 import ./pot { HangingPot }
 import ./safety { Harm }
 import ./session
@@ -47,36 +46,6 @@ pub view Stage() {
   </div>
 }
 
-// The lane of a design that's being made. That may be one that no game could start from, such as
-// with someone in it twice, so the pot and each person are drawn from a game of their own.
-pub view Sketch(design: Design) {
-  live lane = design.level([]).lane()
-
-  <svg
-    class="sketch {design.sky.name}"
-    viewBox={view_box(@lane)}
-    preserveAspectRatio="xMidYMax"
-    role="img"
-    aria-label="The lane so far"
-  >
-    <Street lane={@lane} sky_id="sketch-sky"/>
-    <PyramidOutline lane={@lane}/>
-    <LaneMarks lane={@lane}/>
-    <HangingPot game={Game(@lane, [])}/>
-    for column, place in design.setup.places key column {
-      <g transform="translate({x_of(@lane, Spot { tier: 0, column })} 0)">
-        if place == :cow { <Cow/> }
-        if place is :person(person) { <Figure game={alone(person)} index={0}/> }
-        <text class="place-number" y="62">"{column + 1}"</text>
-      </g>
-    }
-  </svg>
-}
-
-fn alone(person: Person) -> Game {
-  Game(Lane { width: 1, pot: Spot { tier: 1, column: 0 } }, [person])
-}
-
 view Foreground(game: Game) {
   <Highlights/>
   if game.lane.cow is some(column) {
@@ -106,26 +75,6 @@ view Outline(color: Literal) {
   <feFlood flood-color={color}/>
   <feComposite operator="in" in2="shape"/>
   <feComposite in="SourceGraphic"/>
-}
-
-// Shows where the pyramid has to stand.
-view PyramidOutline(lane: Lane) {
-  (x, half) = (x_of(lane, lane.pot), lane.tier_count() * half_column)
-
-  <path class="outline" d="M{x - half} 0 v-100 L{x} {rope_y(lane) + 50} L{x + half} -70 V0"/>
-}
-
-// A mat for each foothold on the ground, and a striped post at each end of the lane.
-view LaneMarks(lane: Lane) {
-  for spot in lane.ground() key spot.column {
-    <ellipse class="foothold" cx={x_of(lane, spot)} rx="32" ry="8"/>
-  }
-  for side in [-1, 1] {
-    <g class="lane-end" transform="translate({side * (half_length(lane) - 8)} 8)">
-      <rect x="-7" y="-84" width="14" height="84" rx="3"/>
-      <path d="M0 -12 V-80"/>
-    </g>
-  }
 }
 
 view Teammate(game: Game, index: Int) {

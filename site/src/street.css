@@ -1,3 +1,9 @@
+/* The stage and the sketch each have their sky's name as a class. */
+:global(.morning) { --sky-top: #7cc4ee; --sky-bottom: #ffeccb; --haze: #cdc9dc; --dusk: 0% }
+:global(.noon) { --sky-top: #4aa8e8; --sky-bottom: #dcf3f7; --haze: #b9d6e4; --dusk: 0% }
+:global(.evening) { --sky-top: #7d68bd; --sky-bottom: #ffdfb0; --haze: #d9b3cf; --dusk: 18%; --starlight: 0.3; --doorway: #ffe2a0 }
+:global(.night) { --sky-top: #171443; --sky-bottom: #d9a3b4; --haze: #8e74ab; --dusk: 50%; --starlight: 0.85; --doorway: #ffd57a }
+
 .sky-top { stop-color: var(--sky-top) }
 .sky-bottom { stop-color: var(--sky-bottom) }
 .sun { fill: #fff7d6; stroke: #fff7d640; stroke-width: 26 }

@@ -1,6 +1,3 @@
-.stars { color: #ffffff38; white-space: nowrap }
-.earned { color: var(--marigold) }
-
 .victory {
   margin-top: 0.75rem;
   padding: 0.6rem 1rem 1rem;
@@ -11,7 +8,7 @@
   animation: arrive 0.4s;
 }
 
-.victory .stars { font-size: clamp(1.6rem, 4vw, 3rem); line-height: 1.1 }
+.victory :global(.stars) { font-size: clamp(1.6rem, 4vw, 3rem); line-height: 1.1 }
 h2 { margin: 0; font-size: clamp(1.1rem, 2vw, 1.4rem) }
 p { margin: 0.2rem 0 0.7rem }
 .buttons { display: flex; align-items: center; justify-content: center; gap: 0.6rem }

@@ -3,12 +3,7 @@ import ./pots
 import ./saving
 import ./session
 import ./sharing { ShareButton }
-
-pub view Stars(count: Int) {
-  <span class="stars" role="img" aria-label="{count} of 3 stars">
-    for i in 0..3 { <span class.earned={i < count}>"★"</span> }
-  </span>
-}
+import ./stars { Stars }
 
 pub view Victory() {
   live best = session.current.best else session.moves

@@ -1,0 +1,2 @@
+.stars { color: #ffffff38; white-space: nowrap }
+.earned { color: var(--marigold) }
