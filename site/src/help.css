@@ -11,9 +11,3 @@ b { color: var(--marigold) }
 @media (hover: none) {
   .keys { display: none }
 }
-
-/* On a phone, this keeps all of the rules and their button on one screen. */
-@media (width < 900px) or (height < 500px) {
-  .help { padding: 1rem }
-  .help p, .help ul { font-size: 0.875rem }
-}

@@ -22,7 +22,3 @@ h3, p { margin: 0 }
 .own-pot :global(.small) { min-width: 4em }
 .own-pot .choice { flex: 1; min-width: 0 }
 .total { align-self: center; margin-inline-end: auto }
-
-@media (width < 900px) or (height < 500px) {
-  .current { grid-area: picker; margin-bottom: 0.25rem }
-}

@@ -30,6 +30,7 @@ select, input { width: 100%; min-width: 0 }
 footer { grid-area: footer; flex-wrap: wrap; margin: 0 0.25rem }
 footer p { flex-basis: 100%; margin: 0; padding: 0.4rem 0.75rem; border-radius: var(--radius); background: #8f1420 }
 
+/* The maker is a dialog over any of the page's layouts, and goes by the room that its fields need. */
 @media (width >= 700px) {
   .maker { width: min(62rem, 100vw - 2rem) }
 

@@ -1,5 +1,3 @@
-.notices { grid-area: notice }
-
 .notice {
   display: flex;
   align-items: center;
