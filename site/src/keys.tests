@@ -1,8 +1,9 @@
 import test_tabs { css, role }
 import ./levels
 import ./playing {
-  choose_level, highlighted, hold, moves, news, open_quiet_tab, pick, picked, play,
+  choose_level, highlighted, hold, moves, news, open_quiet_tab, pick, picked, play, your_pots,
 }
+import ./samples { link_p0 }
 
 with test_tabs
 
@@ -12,6 +13,30 @@ test "a level can be played from the keyboard" {
   expect moves(tab) == "0"
   for key in ["right", "a", "ctrl+z", "e", "z", "e", "d", "d", "c"] { tab.press(key) }
   expect tab.is_visible("All down in 6 moves!") and tab.is_focused("Next pot")
+}
+
+test "README.md's examples run as they're shown" {
+  set_time_limit(120s)
+  tab = open_quiet_tab()
+  for (key, belts, ground) in [
+    ("right", "0/12 0/112 0/100", "24 kg 84 kg 76 kg"),
+    ("e", "0/12 24/112 0/100", "108 kg 76 kg"),
+    ("d", "0/12 12/112 12/100", "96 kg 88 kg"),
+    ("d", "0/12 0/112 24/100", "84 kg 100 kg"),
+
+    // The figures are in the team's first order, though Chotu is now on the right.
+    ("c", "0/12 0/112 0/100", "24 kg 84 kg 76 kg"),
+  ] {
+    tab.press(key)
+    expect tab.texts(css(".climber .load")).join(" ") == belts
+    expect tab.texts(css(".ground-load")).join(" ") == ground
+  }
+
+  expect tab.count(css(".victory .earned")) == 3
+  tab.visit(link_p0)
+  expect your_pots(tab) == ["P0: 2 tiers, par 4"]
+  for key in ["right", "e", "d", "d", "c"] { tab.press(key) }
+  expect your_pots(tab) == ["P0: 2 tiers, par 4, best 4 ★★★"]
 }
 
 test "the arrow keys go through the team in the order in which they now stand" {
